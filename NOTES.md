@@ -1,0 +1,25 @@
+# Notes
+
+## Open questions
+
+- **How much should the load of a node that holds only memory count?** The spec weighs how busy the
+  chosen nodes are, but also says that moving memory closer never raises the score. If a busy
+  node's memory cost much more than an idle one's, a move to a closer but busier node would raise
+  it. We keep the rule for every such move. So the load of the CPUs' nodes counts in full, and the
+  load of the memory's nodes counts for less than the smallest step in distance.
+- **What does "closer to its CPUs" mean when they're on several nodes?** We take it to mean a lower
+  mean distance over all of the guest's CPUs.
+- **Which node numbers break a tie when a placement has several?** We compare the nodes that run
+  the CPUs, lowest first, as words are compared in a dictionary.
+
+## Rules that must always hold
+
+1. No node is given more CPUs than it has free cores. Unless I make the marked call, no node is
+   given more memory than it has free.
+2. The marked call overcommits a node by no more than I allowed, and tells me by how much.
+3. A placement holds my whole guest, and if the host has room for the guest, I get a placement.
+4. A score is never negative, and its parts add up to it.
+5. Moving some memory to a node that's closer to the guest's CPUs never raises the score.
+6. The ranking is in order of score, and ties go to the lowest node numbers. Unless I cut the
+   search short, nothing scores better than its first placement.
+7. Every node is either used by a placement that I'm given, or rejected with a true reason.

@@ -1,0 +1,3 @@
+# numa
+
+Scores and ranks placements of a guest's CPUs and memory on a simulated NUMA host.
