@@ -1,0 +1,68 @@
+// The caller's description of a host.
+
+part of numa
+
+// These limits keep a score from overflowing.
+const max_cores = 65_535
+const max_distance = 65_535
+const max_memory = 1 << 56
+
+pub type Cores = Int where 0 <= it <= max_cores
+pub type Distance = Int where 0 <= it <= max_distance
+
+// An amount in any unit from bytes up, as long as it's the same unit everywhere.
+pub type Memory = Int where 0 <= it <= max_memory
+
+// This is negative on a node that's already overcommitted.
+pub type FreeMemory = Int where -max_memory <= it <= max_memory
+
+pub data Node { free_cores: Cores, free_memory: FreeMemory, load: Load = Load {} }
+
+// A host at one moment. A node's number is its position in `nodes`, and `distances[a][b]` is how
+// far a CPU on node a is from memory on node b.
+pub type Host {
+  pub readonly nodes: List<Node>,
+  pub readonly distances: List<List<Distance>>,
+  load_costs: List<LoadCost>,
+}
+  claim @nodes.size > 0 and @load_costs.size == @nodes.size and @distances.size == @nodes.size
+  claim every row in @distances { row.size == @nodes.size }
+
+pub type HostError = no_nodes | distances_not_square | bad_load(Size) | bad_weights
+
+HostError is Shown {
+  fn text(self) -> Text {
+    match self {
+      :no_nodes => "a host needs at least one node"
+      :distances_not_square => "the distances need one row and one column for each node"
+      :bad_load(node) => "each part of node {node}'s load must be from 0 to {max_quantity}"
+      :bad_weights => "each weight must be from 0 to {max_quantity}"
+    }
+  }
+}
+
+// The weights say what each quantity of a load costs when it's saturated, in units of distance.
+pub fn Host.new(
+  take nodes: List<Node>,
+  take distances: List<List<Distance>>,
+  weights: Load = default_weights,
+) -> Host fails HostError {
+  claim if succeeds {
+    identical(result.nodes, old nodes) and result.distances == old distances
+  }
+
+  if nodes.is_empty() { fail :no_nodes }
+  if distances.size != nodes.size or distances.any(row => row.size != nodes.size) {
+    fail :distances_not_square
+  }
+
+  if not weights.is_in_range() { fail :bad_weights }
+
+  var load_costs = List<LoadCost>()
+  for number, node in nodes {
+    if not node.load.is_in_range() { fail :bad_load(number) }
+    load_costs.push(node.load.cost(weights))
+  }
+
+  Host { nodes, distances, load_costs }
+}
