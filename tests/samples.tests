@@ -1,0 +1,39 @@
+// Hosts for the tests to share.
+
+import arrays
+import numa { Distance, Host, Load, Node }
+
+pub fn node(free_cores: Int, free_memory: Int, cpu_load: F64 = 0.0) -> Node {
+  Node { free_cores, free_memory, load: Load { cpu: cpu_load } }
+}
+
+// Nodes in a row, where a node's own memory is 10 away and each hop adds 10.
+pub fn row_of(nodes: [Node]) -> Host {
+  distances = List.filled_by(nodes.size, from => {
+    List<Distance>.filled_by(nodes.size, to => 10 + 10 * (from - to).abs())
+  })
+
+  Host.new(copy nodes, distances)
+}
+
+// The ranges are narrow so that ties, full nodes and overcommitted nodes are all common.
+pub type Few = Int where 0 <= it <= 4
+pub type SmallMemory = Int where -1 <= it <= 5
+pub data SampleNode { cores: Few, memory: SmallMemory, load: [Few; 3], distances: [Few; 6] }
+pub data SampleHost { nodes: [SampleNode; 6], missing: Few }
+
+// It has from two to six nodes, and its distances needn't be symmetric or smallest within a node.
+pub fn SampleHost.host(self) -> Host {
+  samples = @nodes[@missing..]
+  nodes = samples.map(sample => {
+    [cpu, memory, bandwidth] = arrays.map(sample.load, tenths => F64(tenths) / 10)
+    load = Load { cpu, memory, bandwidth }
+    Node { free_cores: sample.cores, free_memory: sample.memory, load }
+  })
+
+  distances = samples.map(sample => {
+    List<Distance>.filled_by(samples.size, to => sample.distances[to])
+  })
+
+  Host.new(nodes, distances)
+}
