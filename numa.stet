@@ -4,4 +4,4 @@ pub module
 
 must only panic explicitly
 
-part src/load, src/host, src/score
+part src/load, src/host, src/score, src/rules

@@ -5,6 +5,10 @@
 
 part of numa
 
+const max_price = max_cores * (max_distance * millionths + max_load_cost) + millionths
+
+type Price = Int where 0 <= it <= max_price
+
 // How many of a guest's CPUs and how much of its memory each node holds, by node number.
 pub data Layout { cpus: List<Cores>, memory: List<Memory> }
 
@@ -42,10 +46,15 @@ LayoutError is Shown {
 // Scores any layout, such as that of a guest that's already running. It places nothing, so it
 // doesn't look at what's free.
 pub fn Host.score(self, layout: Layout) -> Score fails LayoutError {
+  claim succeeds == (@is_shaped_for(layout) and layout.holds_a_guest())
+  claim if succeeds { @is_score_of(layout, result) }
+
   if layout.cpus.size != @nodes.size or layout.memory.size != @nodes.size { fail :wrong_node_count }
 
   var cpus: i128 = 0, memory: i128 = 0
   for node in 0..@nodes.size {
+    invariant cpus == layout.cpus[..node].sum() and memory == layout.memory[..node].sum()
+
     cpus += layout.cpus[node]
     memory += layout.memory[node]
   }
@@ -56,10 +65,17 @@ pub fn Host.score(self, layout: Layout) -> Score fails LayoutError {
 }
 
 fn Host.score_for(self, guest: Guest, layout: Layout) -> Score {
+  proved require @is_shaped_for(layout) and layout.holds(guest)
+  claim @is_score_of(layout, result)
+
   var distance_cost: i128 = 0, total_cost: i128 = 0
   for node, memory in layout.memory {
+    invariant distance_cost == range_list(0, node).sum(to => @distance_cost(layout, to))
+    invariant total_cost == range_list(0, node).sum(to => @total_cost(layout, to))
+    invariant 0 <= distance_cost <= total_cost <= layout.memory[..node].sum() * max_price
+
     if memory == 0 { continue }
-    distance_cost += i128(memory) * @distance_to(node, layout.cpus) * millionths
+    distance_cost += i128(memory) * (@distance_to(node, layout.cpus) * millionths)
     total_cost += i128(memory) * @memory_price(node, layout.cpus)
   }
 
@@ -69,30 +85,57 @@ fn Host.score_for(self, guest: Guest, layout: Layout) -> Score {
 }
 
 // Spreads a cost over every pair of a CPU and a unit of memory, rounding down.
-fn Guest.mean(self, cost: i128) -> Points { Points.units(Int(cost / (i128(@cpus) * @memory))) }
+fn Guest.mean(self, cost: i128) -> Points {
+  proved require 0 <= cost <= @memory * max_price
+  claim result.units == cost / (@cpus * @memory) and 0 <= result.units <= max_price
 
-// The distances from each CPU to a node, added up.
-fn Host.distance_to(self, node: Size, cpus: [Cores]) -> Int {
-  var sum = 0
-  for from, count in cpus { sum += count * @distances[from][node] }
-  sum
+  Points.units(Int(cost / (i128(@cpus) * @memory)))
 }
 
 // What one unit of memory on a node costs, for all of the CPUs together.
-fn Host.memory_price(self, node: Size, cpus: [Cores]) -> Int {
-  var price = @memory_surcharge(node)
-  for from, count in cpus { price += count * @cpu_price(from, node) }
-  price
+fn Host.memory_price(self, node: Size, cpus: [Cores]) -> Price {
+  proved require node < @nodes.size and cpus.size == @nodes.size and cpus.sum() <= max_cores
+  claim result == @price(node, cpus) and result >= @distance_sum(node, cpus) * millionths
+
+  @distance_to(node, cpus) * millionths + @cpu_load_cost(cpus) + memory_surcharge(@load_costs[node])
 }
 
-// What it costs one CPU to run on a node and reach the memory on another.
-fn Host.cpu_price(self, from: Size, to: Size) -> Int {
-  @distances[from][to] * millionths + @load_costs[from]
+// The distances from each CPU to a node, added up.
+fn Host.distance_to(self, node: Size, cpus: [Cores]) -> Int {
+  proved require node < @nodes.size and cpus.size == @nodes.size and cpus.sum() <= max_cores
+  claim result == @distance_sum(node, cpus) and 0 <= result <= max_cores * max_distance
+
+  var sum = 0
+  for from, count in cpus {
+    invariant sum == range_list(0, from).sum(at => cpus[at] * @distances[at][node])
+    invariant 0 <= sum <= cpus[..from].sum() * max_distance
+
+    sum += count * @distances[from][node]
+  }
+
+  sum
+}
+
+// What the load on each CPU's node costs, added up.
+fn Host.cpu_load_cost(self, cpus: [Cores]) -> Int {
+  proved require cpus.size == @nodes.size and cpus.sum() <= max_cores
+  claim result == @load_sum(cpus) and 0 <= result <= max_cores * max_load_cost
+
+  var sum = 0
+  for node, count in cpus {
+    invariant sum == range_list(0, node).sum(at => cpus[at] * @load_costs[at])
+    invariant 0 <= sum <= cpus[..node].sum() * max_load_cost
+
+    sum += count * @load_costs[node]
+  }
+
+  sum
 }
 
 // What a node's load adds to the price of its memory. It grows with the load, but stays below one
 // unit of distance for one CPU. Any more, and moving memory closer could raise a score.
-fn Host.memory_surcharge(self, node: Size) -> Int {
-  cost = @load_costs[node]
+fn memory_surcharge(cost: LoadCost) -> Int {
+  claim result == surcharge(cost) and 0 <= result < millionths
+
   millionths * cost / (millionths + cost)
 }

@@ -1,0 +1,103 @@
+// The terms that the claims are written in, and the rules that compare two calls. None of this is
+// compiled.
+
+part of numa
+
+// Moving any amount of memory to a node that's closer to the guest's CPUs never raises the score.
+pub proof fn closer_memory_never_scores_worse(
+  host: Host,
+  before: Layout,
+  after: Layout,
+  far: Size,
+  near: Size,
+) {
+  require host.is_shaped_for(before) and host.is_shaped_for(after) and before.holds_a_guest()
+  require far < host.nodes.size and near < host.nodes.size
+  require host.distance_sum(near, before.cpus) < host.distance_sum(far, before.cpus)
+  require after.cpus == before.cpus
+  require before.memory[far] - after.memory[far] == after.memory[near] - before.memory[near] >= 0
+  require every node, memory in before.memory {
+    node == far or node == near or after.memory[node] == memory
+  }
+
+  claim host.score(after).total <= host.score(before).total
+
+  nodes = range_list(0, host.nodes.size)
+  costs_before = nodes.map(node => host.total_cost(before, node))
+  costs_after = nodes.map(node => host.total_cost(after, node))
+  moved = before.memory[far] - after.memory[far]
+  sums_differ_at_two(before.memory, after.memory, far, near)
+  sums_differ_at_two(costs_before, costs_after, far, near)
+  prove after.memory.sum() == before.memory.sum()
+  prove host.price(near, before.cpus) <= host.price(far, before.cpus)
+  prove moved * host.price(near, before.cpus) <= moved * host.price(far, before.cpus)
+  prove costs_after.sum() <= costs_before.sum()
+  prove nodes.sum(at => host.total_cost(after, at)) <= nodes.sum(at => host.total_cost(before, at))
+}
+
+proof fn sums_differ_at_two(xs: [Int], ys: [Int], a: Int, b: Int) {
+  require xs.size == ys.size and 0 <= a < xs.size and 0 <= b < xs.size and a != b
+  require every at, x in xs { at == a or at == b or ys[at] == x }
+  claim xs.sum() - xs[a] - xs[b] == ys.sum() - ys[a] - ys[b]
+
+  prove ys == xs.with_item_at(a, ys[a]).with_item_at(b, ys[b])
+}
+
+pub spec fn Host.is_shaped_for(self, layout: Layout) -> Bool {
+  layout.cpus.size == @nodes.size and layout.memory.size == @nodes.size
+}
+
+pub spec fn Layout.holds(self, guest: Guest) -> Bool {
+  @cpus.sum() == guest.cpus and @memory.sum() == guest.memory
+}
+
+pub spec fn Layout.holds_a_guest(self) -> Bool {
+  1 <= @cpus.sum() <= max_cores and 1 <= @memory.sum() <= max_memory
+}
+
+// A score is a mean over every pair of a CPU and a unit of memory, in millionths and rounded down.
+pub spec fn Host.is_score_of(self, layout: Layout, score: Score) -> Bool {
+  nodes = range_list(0, @nodes.size)
+  pairs = layout.cpus.sum() * layout.memory.sum()
+  @is_shaped_for(layout)
+    and pairs > 0
+    and score.distance.units == nodes.sum(to => @distance_cost(layout, to)) / pairs
+    and score.total.units == nodes.sum(to => @total_cost(layout, to)) / pairs
+}
+
+spec fn Host.distance_cost(self, layout: Layout, node: Int) -> Int {
+  require @is_shaped_for(layout) and 0 <= node < @nodes.size
+
+  layout.memory[node] * (@distance_sum(node, layout.cpus) * millionths)
+}
+
+spec fn Host.total_cost(self, layout: Layout, node: Int) -> Int {
+  require @is_shaped_for(layout) and 0 <= node < @nodes.size
+
+  layout.memory[node] * @price(node, layout.cpus)
+}
+
+spec fn Host.price(self, node: Int, cpus: [Cores]) -> Int {
+  require 0 <= node < @nodes.size and cpus.size == @nodes.size
+
+  @distance_sum(node, cpus) * millionths + @load_sum(cpus) + surcharge(@load_costs[node])
+}
+
+// The smaller this is, the closer the node is to the CPUs.
+pub spec fn Host.distance_sum(self, node: Int, cpus: [Cores]) -> Int {
+  require 0 <= node < @nodes.size and cpus.size == @nodes.size
+
+  range_list(0, cpus.size).sum(from => cpus[from] * @distances[from][node])
+}
+
+spec fn Host.load_sum(self, cpus: [Cores]) -> Int {
+  require cpus.size == @nodes.size
+
+  range_list(0, cpus.size).sum(node => cpus[node] * @load_costs[node])
+}
+
+spec fn surcharge(cost: LoadCost) -> Int {
+  claim 0 <= result < millionths
+
+  millionths * cost / (millionths + cost)
+}
