@@ -1,0 +1,52 @@
+// The search through the sets of nodes that could run a guest's CPUs.
+
+part of numa
+
+// A set of nodes in rising order, which also stands for each set that adds higher nodes to it.
+// `cores` is how many they have free in all, and `largest` is the most that one of them has.
+data Branch { cpu_nodes: List<Size> = [], cores: Int = 0, largest: Cores = 0 }
+
+// Returns the best placements in order, with at most one for each set of nodes.
+fn Host.search(self, guest: Guest, options: Options) -> List<Placement> {
+  var best = List<Placement>(), pending: List<Branch> = [Branch {}]
+  while pending.pop() is some(branch) {
+    if @place_on(guest, branch.cpu_nodes) is some(placement) {
+      keep_best(edit best, placement, options.count)
+    }
+
+    pending.append(@extensions(guest, branch))
+  }
+
+  best
+}
+
+// Returns each branch that has one more node, and leads to a placement.
+fn Host.extensions(self, guest: Guest, branch: Branch) -> List<Branch> {
+  first = if branch.cpu_nodes.last() is some(last) { last + 1 } else { 0 }
+  var extensions = List<Branch>(), later_cores = 0
+  for node in reverse first..@nodes.size {
+    free = @nodes[node].free_cores
+    cores = branch.cores + free
+    largest = max(branch.largest, free)
+
+    // Every node but one is filled, and that one has to be left at least one CPU.
+    if free > 0 and cores - largest < guest.cpus <= cores + later_cores {
+      extensions.push(Branch { cpu_nodes: branch.cpu_nodes + [node], cores, largest })
+    }
+
+    later_cores += free
+  }
+
+  extensions
+}
+
+// Adds a placement to a ranking, and drops the last one if there are then too many.
+fn keep_best(edit best: List<Placement>, take placement: Placement, count: Positive) {
+  at = best.partition_point(other => other.outranks(placement.score.total, placement.cpu_nodes))
+  best.insert(at, placement)
+  best.truncate(count)
+}
+
+fn Placement.outranks(self, total: Points, cpu_nodes: [Size]) -> Bool {
+  @score.total < total or (@score.total == total and @cpu_nodes < cpu_nodes)
+}

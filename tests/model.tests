@@ -1,0 +1,76 @@
+// Compares the rankings with trying every layout there is.
+
+import numa { Cores, Guest, Host, Layout, Memory, Options, Points }
+import ./samples { SampleHost }
+
+type Amount = Int where 1 <= it <= 5
+data SampleGuest { cpus: Amount, memory: Amount }
+
+data Entry { total: Points, cpu_nodes: List<Size> }
+
+// Every way to share out an amount without going over any of the limits.
+fn splits(amount: Int, limits: [Int]) -> List<List<Int>> {
+  if limits.is_empty() {
+    return if amount == 0 { [[]] } else { [] }
+  }
+
+  var all = List<List<Int>>()
+  for first in 0..=min(amount, max(limits[0], 0)) {
+    for rest in splits(amount - first, limits[1..]) { all.push([first] + rest) }
+  }
+
+  all
+}
+
+// The best score of any memory layout, for each layout of the CPUs.
+fn best_totals(host: Host, guest: Guest, room: [Int]) -> List<(List<Int>, Points)> {
+  memory_splits = splits(guest.memory, room)
+  splits(guest.cpus, host.nodes.map(node => Int(node.free_cores))).filter_map(cpus => {
+    totals = memory_splits.map(memory => {
+      host.score(Layout { cpus: cpus.map(n => Cores(n)), memory: memory.map(n => Memory(n)) }).total
+    })
+
+    some((cpus, try totals.min()))
+  })
+}
+
+// The best of the layouts that leave cores over on at most one of their nodes, for each node set.
+fn plain_ranking(host: Host, totals: [(List<Int>, Points)]) -> List<Entry> {
+  var entries = List<Entry>()
+  for (cpus, total) in totals {
+    cpu_nodes = List<Size>.filled_by(cpus.size, node => node).filter(node => cpus[node] > 0)
+    if cpu_nodes.count(node => cpus[node] < host.nodes[node].free_cores) <= 1 {
+      entries.push(Entry { total, cpu_nodes })
+    }
+  }
+
+  entries.sort_by(entry => (entry.total.units, entry.cpu_nodes))
+  var seen = Set<List<Size>>()
+  entries.filter(entry => seen.add(entry.cpu_nodes))
+}
+
+test "the ranking is the best of all layouts" (
+  sample: SampleHost,
+  size: SampleGuest,
+  count: Amount,
+) {
+  host = sample.host()
+  guest = Guest { cpus: size.cpus, memory: size.memory }
+  placements = host.place(guest, Options { count }).placements
+  totals = best_totals(host, guest, host.nodes.map(node => Int(node.free_memory)))
+
+  expect placements.first()?.score.total == totals.map(((_, total)) => total).min()
+  expect placements.map(it => Entry { total: it.score.total, cpu_nodes: it.cpu_nodes })
+    == plain_ranking(host, totals).first_items(count)
+
+  for placement in placements {
+    expect placement.score == host.score(placement.layout)
+    expect placement.layout.cpus.sum() == guest.cpus
+    expect placement.layout.memory.sum() == guest.memory
+    for number, node in host.nodes {
+      expect placement.cpu_nodes.has(number) == (placement.layout.cpus[number] > 0)
+      expect placement.layout.cpus[number] <= node.free_cores
+      expect placement.layout.memory[number] <= max(node.free_memory, 0)
+    }
+  }
+}
