@@ -1,6 +1,6 @@
 // Compares the rankings with trying every layout there is.
 
-import numa { Cores, Guest, Host, Layout, Memory, Options, Points }
+import numa { Cores, Guest, Host, Layout, Memory, Options, Points, Shortfall }
 import ./samples { SampleHost }
 
 type Amount = Int where 1 <= it <= 5
@@ -73,4 +73,55 @@ test "the ranking is the best of all layouts" (
       expect placement.layout.memory[number] <= max(node.free_memory, 0)
     }
   }
+}
+
+test "each node is used or has a true reason" (
+  sample: SampleHost,
+  size: SampleGuest,
+  count: Amount,
+) {
+  host = sample.host()
+  guest = Guest { cpus: size.cpus, memory: size.memory }
+  ranking = host.place(guest, Options { count })
+  room = host.nodes.map(node => max(Int(node.free_memory), 0))
+
+  unused = List<Size>.filled_by(host.nodes.size, node => node).filter(node => {
+    ranking.placements.all(it => it.layout.cpus[node] == 0 and it.layout.memory[node] == 0)
+  })
+
+  expect ranking.rejections.map(rejection => rejection.node) == unused
+  for rejection in ranking.rejections {
+    cores = host.nodes[rejection.node].free_cores
+    memory = room[rejection.node]
+    expect ranking.placements.is_empty() == (rejection.reason is :host_too_small(_))
+    match rejection.reason {
+      :host_too_small(lacking) => {
+        expect lacking == lack(guest, host.nodes.sum(node => Int(node.free_cores)), room.sum())
+      }
+      :full => expect cores == 0 and memory == 0
+      :too_small(lacking) => expect lacking == lack(guest, cores, memory) and cores + memory > 0
+      :outranked(score) => {
+        expect cores >= guest.cpus and memory >= guest.memory
+        expect ranking.placements.size == count
+        expect ranking.placements.all(placement => placement.score.total <= score.total)
+        expect score == host.score(Layout {
+          cpus: List.filled_by(room.size, node => if node == rejection.node {
+            guest.cpus
+          } else {
+            0
+          }),
+          memory: List.filled_by(room.size, node => if node == rejection.node {
+            guest.memory
+          } else {
+            0
+          }),
+        })
+      }
+    }
+  }
+}
+
+fn lack(guest: Guest, cores: Int, memory: Int) -> Shortfall? {
+  if cores >= guest.cpus and memory >= guest.memory { return none }
+  Shortfall { cores: max(guest.cpus - cores, 0), memory: max(guest.memory - memory, 0) }
 }

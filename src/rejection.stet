@@ -1,0 +1,73 @@
+// Why a ranking doesn't use a node.
+
+part of numa
+
+pub data Rejection { node: Size, reason: Reason }
+
+pub type Reason =
+  // All of the nodes together can't hold the guest.
+  | host_too_small(Shortfall)
+  // The node has neither a core nor any memory to give.
+  | full
+  // The node can't hold the guest alone, and no placement that shares it out ranked high enough.
+  | too_small(Shortfall)
+  // The node could hold the whole guest, at this score, but other placements ranked higher.
+  | outranked(Score)
+
+// How much more the guest needs. At least one of the two is above 0.
+pub data Shortfall { cores: Cores, memory: Memory }
+
+Reason is Shown {
+  fn text(self) -> Text {
+    match self {
+      :host_too_small(lacking) => "the whole host is short of {lacking}"
+      :full => "it has no cores or memory to give"
+      :too_small(lacking) => "it's short of {lacking} to hold the guest alone"
+      :outranked(score) => "it would score {score.total}, and other placements rank higher"
+    }
+  }
+}
+
+Shortfall is Shown {
+  fn text(self) -> Text {
+    var parts = List<Text>()
+    if @cores > 0 { parts.push(@cores.with_noun("core", "cores")) }
+    if @memory > 0 { parts.push("{@memory.with_noun("unit", "units")} of memory") }
+    parts.join(" and ")
+  }
+}
+
+// Returns none if these nodes together have room for the guest.
+fn shortfall(nodes: [Node], guest: Guest) -> Shortfall? {
+  var cores: Cores = guest.cpus, memory: Memory = guest.memory
+  for node in nodes {
+    cores -= min(cores, node.free_cores)
+    memory -= min(memory, node.room())
+  }
+
+  if cores == 0 and memory == 0 { none } else { Shortfall { cores, memory } }
+}
+
+fn Host.rejections(self, guest: Guest, placements: [Placement]) -> List<Rejection> {
+  var rejections = List<Rejection>()
+  for node in 0..@nodes.size {
+    if placements.any(placement => placement.uses_node(node)) { continue }
+    rejections.push(Rejection { node, reason: @reason_unused(guest, node) })
+  }
+
+  rejections
+}
+
+fn Host.reason_unused(self, guest: Guest, node: Size) -> Reason {
+  if @nodes[node].free_cores == 0 and @nodes[node].room() == 0 { return :full }
+  if shortfall([@nodes[node]], guest) is some(lacking) { return :too_small(lacking) }
+
+  var alone = Layout { cpus: List.filled(@nodes.size, 0), memory: List.filled(@nodes.size, 0) }
+  alone.cpus[node] = guest.cpus
+  alone.memory[node] = guest.memory
+  :outranked(@score_for(guest, alone))
+}
+
+fn Placement.uses_node(self, node: Size) -> Bool {
+  @layout.cpus[node] > 0 or @layout.memory[node] > 0
+}
