@@ -16,13 +16,34 @@ pub data Options { count: Positive = 3 }
 pub data Ranking { placements: List<Placement>, rejections: List<Rejection> }
 
 // Ranks the ways to place a guest within each node's free cores and free memory.
-pub fn Host.place(self, guest: Guest, options: Options = Options {}) -> Ranking {
-  if shortfall(@nodes, guest) is some(lacking) {
-    rejections =
-      List.filled_by(@nodes.size, node => Rejection { node, reason: :host_too_small(lacking) })
+pub fn Host.place(self, guest: Guest, options: Options = Options {}) -> Ranking uses nothing {
+  @rank(Request { guest, allowance: 0 }, options)
+}
+
+// Ranks placements as `place` does, but lets each node's free memory fall as far as `allowance`
+// below zero. Overcommitting adds nothing to a score, so near memory that's overcommitted is
+// chosen before far memory that's free. Cores are never overcommitted.
+pub restricted fn Host.place_overcommitted(
+  self,
+  guest: Guest,
+  allowance: Memory,
+  options: Options = Options {},
+) -> Ranking {
+  weakens "A node may be given more memory than it has free."
+
+  @rank(Request { guest, allowance }, options)
+}
+
+// A guest, and how far below zero it may take a node's free memory.
+data Request { guest: Guest, allowance: Memory }
+
+fn Host.rank(self, request: Request, options: Options) -> Ranking {
+  if shortfall(@nodes, request) is some(lacking) {
+    reason = Reason.host_too_small(lacking)
+    rejections = List.filled_by(@nodes.size, node => Rejection { node, reason })
     return Ranking { placements: [], rejections }
   }
 
-  placements = @search(guest, options)
-  Ranking { rejections: @rejections(guest, placements), placements }
+  placements = @search(request, options)
+  Ranking { rejections: @rejections(request, placements), placements }
 }

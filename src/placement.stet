@@ -2,10 +2,12 @@
 
 part of numa
 
-// `cpu_nodes` lists the nodes that have any of the guest's CPUs, lowest first.
+// `cpu_nodes` lists the nodes that have any of the guest's CPUs, lowest first. `overcommit` is how
+// much of each node's share of the memory isn't free, which is 0 outside `place_overcommitted`.
 pub type Placement {
   pub readonly cpu_nodes: List<Size>,
   pub readonly layout: Layout,
+  pub readonly overcommit: List<Memory>,
   pub readonly score: Score,
 }
 
@@ -15,10 +17,10 @@ Placement is Equal
 // is, it's cheapest to fill the cheapest nodes first, so some best placement always has this form.
 //
 // Returns none if the nodes have too few cores, or so many that filling would leave one unused.
-fn Host.place_on(self, guest: Guest, cpu_nodes: [Size]) -> Placement? {
+fn Host.place_on(self, request: Request, cpu_nodes: [Size]) -> Placement? {
   var filled = List<Cores>.filled(@nodes.size, 0)
   for node in cpu_nodes { filled[node] = @nodes[node].free_cores }
-  excess = filled.sum() - guest.cpus
+  excess = filled.sum() - request.guest.cpus
   if excess < 0 { return none }
 
   // The highest node is tried first, so that a tie leaves more CPUs on the lower ones.
@@ -27,36 +29,35 @@ fn Host.place_on(self, guest: Guest, cpu_nodes: [Size]) -> Placement? {
     if filled[partial] <= excess { continue }
     var cpus = copy filled
     cpus[partial] -= excess
-    layout = Layout { memory: @spread_memory(guest, cpus), cpus }
-    score = @score_for(guest, layout)
+    layout = Layout { memory: @spread_memory(request, cpus), cpus }
+    score = @score_for(request.guest, layout)
     if best is some(rival) and rival.score.total <= score.total { continue }
-    best = Placement { cpu_nodes: copy cpu_nodes, layout, score }
+    overcommit = @overcommit(layout.memory)
+    best = Placement { cpu_nodes: copy cpu_nodes, layout, overcommit, score }
   }
 
   best
 }
 
 // Returns the cheapest amount of memory for each node, given where the CPUs are.
-fn Host.spread_memory(self, guest: Guest, cpus: [Cores]) -> List<Memory> {
+fn Host.spread_memory(self, request: Request, cpus: [Cores]) -> List<Memory> {
   prices = List.filled_by(@nodes.size, node => @memory_price(node, cpus))
-  @buy_memory(guest, prices)
+  @buy_memory(request, prices)
 }
 
-// A node's offer to hold up to `limit` of the guest's memory.
-data Offer { price: Price, node: Size, limit: Memory }
+// A node's offer to raise its share of the guest's memory as far as `limit`.
+data Offer { price: Price, node: Size, limit: Room }
 
-// Takes the cheapest memory first, and from the lowest node if prices are equal.
-fn Host.buy_memory(self, guest: Guest, prices: [Price]) -> List<Memory> {
-  var offers = List<Offer>()
-  for node, price in prices {
-    offers.push(Offer { price, node, limit: @nodes[node].room() })
-  }
-
+// Takes the cheapest memory first. The sort is stable, so where prices are equal, memory that's
+// free goes before any that's overcommitted, and then the lowest node goes first.
+fn Host.buy_memory(self, request: Request, prices: [Price]) -> List<Memory> {
+  var offers = @offers(prices, 0)
+  if request.allowance > 0 { offers.append(@offers(prices, request.allowance)) }
   offers.sort_by_int(offer => offer.price)
 
-  var memory = List<Memory>.filled(@nodes.size, 0), left: Memory = guest.memory
+  var memory = List<Memory>.filled(@nodes.size, 0), left: Memory = request.guest.memory
   for offer in offers {
-    amount = min(offer.limit, left)
+    amount = min(offer.limit - memory[offer.node], left)
     memory[offer.node] += amount
     left -= amount
   }
@@ -64,5 +65,17 @@ fn Host.buy_memory(self, guest: Guest, prices: [Price]) -> List<Memory> {
   memory
 }
 
+fn Host.offers(self, prices: [Price], allowance: Memory) -> List<Offer> {
+  List.filled_by(@nodes.size, node => {
+    Offer { price: prices[node], node, limit: @nodes[node].room(allowance) }
+  })
+}
+
+fn Host.overcommit(self, memory: [Memory]) -> List<Memory> {
+  List.filled_by(@nodes.size, node => max(memory[node] - @nodes[node].room(0), 0))
+}
+
+type Room = Int where 0 <= it <= 2 * max_memory
+
 // The most memory that a placement may put on the node.
-fn Node.room(self) -> Memory { max(@free_memory, 0) }
+fn Node.room(self, allowance: Memory) -> Room { max(@free_memory + allowance, 0) }

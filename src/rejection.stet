@@ -38,34 +38,34 @@ Shortfall is Shown {
 }
 
 // Returns none if these nodes together have room for the guest.
-fn shortfall(nodes: [Node], guest: Guest) -> Shortfall? {
-  var cores: Cores = guest.cpus, memory: Memory = guest.memory
+fn shortfall(nodes: [Node], request: Request) -> Shortfall? {
+  var cores: Cores = request.guest.cpus, memory: Memory = request.guest.memory
   for node in nodes {
     cores -= min(cores, node.free_cores)
-    memory -= min(memory, node.room())
+    memory -= min(memory, node.room(request.allowance))
   }
 
   if cores == 0 and memory == 0 { none } else { Shortfall { cores, memory } }
 }
 
-fn Host.rejections(self, guest: Guest, placements: [Placement]) -> List<Rejection> {
+fn Host.rejections(self, request: Request, placements: [Placement]) -> List<Rejection> {
   var rejections = List<Rejection>()
   for node in 0..@nodes.size {
     if placements.any(placement => placement.uses_node(node)) { continue }
-    rejections.push(Rejection { node, reason: @reason_unused(guest, node) })
+    rejections.push(Rejection { node, reason: @reason_unused(request, node) })
   }
 
   rejections
 }
 
-fn Host.reason_unused(self, guest: Guest, node: Size) -> Reason {
-  if @nodes[node].free_cores == 0 and @nodes[node].room() == 0 { return :full }
-  if shortfall([@nodes[node]], guest) is some(lacking) { return :too_small(lacking) }
+fn Host.reason_unused(self, request: Request, node: Size) -> Reason {
+  if @nodes[node].free_cores == 0 and @nodes[node].room(request.allowance) == 0 { return :full }
+  if shortfall([@nodes[node]], request) is some(lacking) { return :too_small(lacking) }
 
   var alone = Layout { cpus: List.filled(@nodes.size, 0), memory: List.filled(@nodes.size, 0) }
-  alone.cpus[node] = guest.cpus
-  alone.memory[node] = guest.memory
-  :outranked(@score_for(guest, alone))
+  alone.cpus[node] = request.guest.cpus
+  alone.memory[node] = request.guest.memory
+  :outranked(@score_for(request.guest, alone))
 }
 
 fn Placement.uses_node(self, node: Size) -> Bool {

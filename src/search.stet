@@ -7,14 +7,14 @@ part of numa
 data Branch { cpu_nodes: List<Size> = [], cores: Int = 0, largest: Cores = 0 }
 
 // Returns the best placements in order, with at most one for each set of nodes.
-fn Host.search(self, guest: Guest, options: Options) -> List<Placement> {
+fn Host.search(self, request: Request, options: Options) -> List<Placement> {
   var best = List<Placement>(), pending: List<Branch> = [Branch {}]
   while pending.pop() is some(branch) {
-    if @place_on(guest, branch.cpu_nodes) is some(placement) {
+    if @place_on(request, branch.cpu_nodes) is some(placement) {
       keep_best(edit best, placement, options.count)
     }
 
-    pending.append(@extensions(guest, branch))
+    pending.append(@extensions(request.guest, branch))
   }
 
   best

@@ -1,10 +1,22 @@
 // Compares the rankings with trying every layout there is.
 
-import numa { Cores, Guest, Host, Layout, Memory, Options, Points, Shortfall }
-import ./samples { SampleHost }
+import numa { Cores, Guest, Host, Layout, Memory, Options, Points, Ranking, Shortfall }
+import ./samples { Few, SampleHost }
 
 type Amount = Int where 1 <= it <= 5
-data SampleGuest { cpus: Amount, memory: Amount }
+data SampleRequest { cpus: Amount, memory: Amount, count: Amount, allowance: Few? }
+
+fn SampleRequest.guest(self) -> Guest { Guest { cpus: @cpus, memory: @memory } }
+
+fn SampleRequest.rank(self, host: Host) -> Ranking {
+  options = Options { count: @count }
+  allowance = @allowance else return host.place(@guest(), options)
+  host.place_overcommitted(@guest(), allowance, options)
+}
+
+fn SampleRequest.room(self, host: Host) -> List<Int> {
+  host.nodes.map(node => max(node.free_memory + (@allowance else 0), 0))
+}
 
 data Entry { total: Points, cpu_nodes: List<Size> }
 
@@ -49,19 +61,16 @@ fn plain_ranking(host: Host, totals: [(List<Int>, Points)]) -> List<Entry> {
   entries.filter(entry => seen.add(entry.cpu_nodes))
 }
 
-test "the ranking is the best of all layouts" (
-  sample: SampleHost,
-  size: SampleGuest,
-  count: Amount,
-) {
+test "the ranking is the best of all layouts" (sample: SampleHost, request: SampleRequest) {
   host = sample.host()
-  guest = Guest { cpus: size.cpus, memory: size.memory }
-  placements = host.place(guest, Options { count }).placements
-  totals = best_totals(host, guest, host.nodes.map(node => Int(node.free_memory)))
+  guest = request.guest()
+  room = request.room(host)
+  placements = request.rank(host).placements
+  totals = best_totals(host, guest, room)
 
   expect placements.first()?.score.total == totals.map(((_, total)) => total).min()
   expect placements.map(it => Entry { total: it.score.total, cpu_nodes: it.cpu_nodes })
-    == plain_ranking(host, totals).first_items(count)
+    == plain_ranking(host, totals).first_items(request.count)
 
   for placement in placements {
     expect placement.score == host.score(placement.layout)
@@ -70,20 +79,18 @@ test "the ranking is the best of all layouts" (
     for number, node in host.nodes {
       expect placement.cpu_nodes.has(number) == (placement.layout.cpus[number] > 0)
       expect placement.layout.cpus[number] <= node.free_cores
-      expect placement.layout.memory[number] <= max(node.free_memory, 0)
+      expect placement.layout.memory[number] <= room[number]
+      expect placement.overcommit[number]
+        == max(placement.layout.memory[number] - max(node.free_memory, 0), 0)
     }
   }
 }
 
-test "each node is used or has a true reason" (
-  sample: SampleHost,
-  size: SampleGuest,
-  count: Amount,
-) {
+test "each node is used or has a true reason" (sample: SampleHost, request: SampleRequest) {
   host = sample.host()
-  guest = Guest { cpus: size.cpus, memory: size.memory }
-  ranking = host.place(guest, Options { count })
-  room = host.nodes.map(node => max(Int(node.free_memory), 0))
+  guest = request.guest()
+  ranking = request.rank(host)
+  room = request.room(host)
 
   unused = List<Size>.filled_by(host.nodes.size, node => node).filter(node => {
     ranking.placements.all(it => it.layout.cpus[node] == 0 and it.layout.memory[node] == 0)
@@ -102,7 +109,7 @@ test "each node is used or has a true reason" (
       :too_small(lacking) => expect lacking == lack(guest, cores, memory) and cores + memory > 0
       :outranked(score) => {
         expect cores >= guest.cpus and memory >= guest.memory
-        expect ranking.placements.size == count
+        expect ranking.placements.size == request.count
         expect ranking.placements.all(placement => placement.score.total <= score.total)
         expect score == host.score(Layout {
           cpus: List.filled_by(room.size, node => if node == rejection.node {

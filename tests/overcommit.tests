@@ -1,0 +1,35 @@
+import numa { Guest }
+import ./samples { node, row_of }
+
+test "only the marked call places a guest whose memory isn't free" {
+  host = row_of([node(4, 8)])
+  guest = Guest { cpus: 4, memory: 10 }
+  expect host.place(guest).placements.is_empty()
+  expect host.place_overcommitted(guest, allowance: 1).placements.is_empty()
+
+  placement = host.place_overcommitted(guest, allowance: 2).placements[0]
+  expect placement.layout.memory == [10] and placement.overcommit == [2]
+}
+
+test "cores are never overcommitted" {
+  ranking = row_of([node(4, 8)]).place_overcommitted(Guest { cpus: 5, memory: 1 }, allowance: 99)
+  expect ranking.placements.is_empty()
+}
+
+test "what's already overcommitted counts against the allowance" {
+  host = row_of([node(4, -3), node(0, 9)])
+  placement = host.place_overcommitted(Guest { cpus: 4, memory: 6 }, allowance: 5).placements[0]
+  expect placement.layout.memory == [2, 4] and placement.overcommit == [2, 0]
+}
+
+test "nothing is overcommitted while memory that's as good is free" {
+  host = row_of([node(4, 8), node(4, 8)])
+  placement = host.place_overcommitted(Guest { cpus: 8, memory: 16 }, allowance: 8).placements[0]
+  expect placement.layout.memory == [8, 8] and placement.overcommit == [0, 0]
+}
+
+test "the largest allowance doesn't overflow" {
+  guest = Guest { cpus: 1, memory: 1 << 56 }
+  host = row_of([node(1, -(1 << 56)), node(1, 1 << 56)])
+  expect host.place_overcommitted(guest, allowance: 1 << 56).placements[0].overcommit == [0, 0]
+}
