@@ -4,7 +4,7 @@ pub module
 
 must only panic explicitly
 
-part src/load, src/host, src/score, src/placement, src/search, src/rejection, src/rules
+part src/load, src/host, src/score, src/placement, src/search, src/bound, src/rejection, src/rules
 
 pub type Positive = Int where it >= 1
 

@@ -5,8 +5,10 @@
 
 part of numa
 
-const max_price = max_cores * (max_distance * millionths + max_load_cost) + millionths
+const max_cpu_price = max_distance * millionths + max_load_cost
+const max_price = max_cores * max_cpu_price + millionths
 
+type CpuPrice = Int where 0 <= it <= max_cpu_price
 type Price = Int where 0 <= it <= max_price
 
 // How many of a guest's CPUs and how much of its memory each node holds, by node number.

@@ -6,25 +6,43 @@ part of numa
 // `cores` is how many they have free in all, and `largest` is the most that one of them has.
 data Branch { cpu_nodes: List<Size> = [], cores: Int = 0, largest: Cores = 0 }
 
-// Returns the best placements in order, with at most one for each set of nodes.
+fn Branch.next_node(self) -> Size {
+  if @cpu_nodes.last() is some(last) { last + 1 } else { 0 }
+}
+
+// A branch that's still to be searched, in which nothing scores below `bound`.
+data Lead { branch: Branch, bound: Points }
+
+// Returns the best placements in order, with at most one for each set of nodes. It goes depth
+// first, and takes the most promising branch first.
 fn Host.search(self, request: Request, options: Options) -> List<Placement> {
-  var best = List<Placement>(), pending: List<Branch> = [Branch {}]
-  while pending.pop() is some(branch) {
-    if @place_on(request, branch.cpu_nodes) is some(placement) {
+  sources = @sources()
+  var best = List<Placement>(), pending: List<Lead> = [Lead { branch: Branch {}, bound: 0 }]
+  while pending.pop() is some(lead) {
+    // A branch's own nodes come before any longer list in it, so this settles ties too.
+    if best.get(options.count - 1) is some(last)
+        and last.outranks(lead.bound, lead.branch.cpu_nodes) {
+      continue
+    }
+
+    if @place_on(request, lead.branch.cpu_nodes) is some(placement) {
       keep_best(edit best, placement, options.count)
     }
 
-    pending.append(@extensions(request.guest, branch))
+    var leads = @extensions(request.guest, lead.branch)
+      .map(branch => { Lead { bound: @bound(request, sources, branch), branch } })
+
+    leads.sort_by_int(next => -next.bound.units)
+    pending.append(leads)
   }
 
   best
 }
 
-// Returns each branch that has one more node, and leads to a placement.
+// Returns each branch that has one more node, and leads to a placement, highest node first.
 fn Host.extensions(self, guest: Guest, branch: Branch) -> List<Branch> {
-  first = if branch.cpu_nodes.last() is some(last) { last + 1 } else { 0 }
   var extensions = List<Branch>(), later_cores = 0
-  for node in reverse first..@nodes.size {
+  for node in reverse branch.next_node()..@nodes.size {
     free = @nodes[node].free_cores
     cores = branch.cores + free
     largest = max(branch.largest, free)

@@ -1,0 +1,60 @@
+// Times one ranking on a made-up host, whose nodes have about 16 cores and 64 GiB free.
+
+import numa { Distance, Guest, Host, Load, Node }
+import random
+
+// A tiered host has four nodes to a socket, and four sockets to a board.
+type Topology = flat | tiered | scrambled
+type State = idle | busy
+
+data Usage {}
+
+Usage is Shown {
+  fn text(self) -> Text {
+    "usage: bench NODES flat|tiered|scrambled idle|busy CPUS GIB"
+  }
+}
+
+fn make_host(size: Size, topology: Topology, state: State) -> Host {
+  var rng = random.new(1)
+  nodes = List.filled_by(size, _ => {
+    if state == :idle { return Node { free_cores: 16, free_memory: 64 } }
+    load = Load { cpu: rng.float(), memory: rng.float(), bandwidth: rng.float() }
+    Node { free_cores: 8 + rng.below(17), free_memory: 32 + rng.below(65), load }
+  })
+
+  distances = List.filled_by(size, from => {
+    List<Distance>.filled_by(size, to => {
+      if from == to { return 10 }
+      match topology {
+        :flat => 20
+        :tiered => if from / 4 == to / 4 { 12 } else if from / 16 == to / 16 { 21 } else { 32 }
+        :scrambled => 11 + rng.below(40)
+      }
+    })
+  })
+
+  Host.new(nodes, distances)
+}
+
+fn number(text: Str) -> Int {
+  n = text.to_int() else fail Usage {}
+  if not (1 <= n <= 65_535) { fail Usage {} }
+  n
+}
+
+fn main() {
+  [size, topology, state, cpus, memory] = Env.args() else fail Usage {}
+  host = make_host(
+    number(size),
+    Topology.from_name(topology) else fail Usage {},
+    State.from_name(state) else fail Usage {},
+  )
+
+  start = Clock.monotonic()
+  ranking = host.place(Guest { cpus: number(cpus), memory: number(memory) })
+  Log.line("took {Clock.monotonic() - start}")
+  for placement in ranking.placements {
+    Console.print("{placement.score.total} {placement.cpu_nodes}")
+  }
+}

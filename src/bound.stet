@@ -1,0 +1,73 @@
+// A score that no placement in a branch can beat, which lets the search skip most branches.
+//
+// It prices each node's memory as if the CPUs that are still to be placed went wherever suits that
+// node best. Real CPUs can't suit every node at once, so real prices are never lower. This is the
+// Gilmore-Lawler bound for quadratic assignment.
+
+part of numa
+
+// A node that has free cores, and what one CPU there costs for the memory on some other node.
+data Source { node: Size, price: CpuPrice }
+
+// For the memory on each node, lists the nodes that could run CPUs, cheapest first.
+fn Host.sources(self) -> List<List<Source>> {
+  List.filled_by(@nodes.size, to => {
+    var sources = List<Source>()
+    for from, node in @nodes {
+      price = @distances[from][to] * millionths + @load_costs[from]
+      if node.free_cores > 0 { sources.push(Source { node: from, price }) }
+    }
+
+    sources.sort_by_int(source => source.price)
+    sources
+  })
+}
+
+fn Host.bound(self, request: Request, sources: [List<Source>], branch: Branch) -> Points {
+  // Each of the branch's nodes has one CPU for certain, and may take more. So may any higher node.
+  var spare = List<Cores>.filled_by(@nodes.size, node => {
+    if node >= branch.next_node() { @nodes[node].free_cores } else { 0 }
+  })
+
+  for node in branch.cpu_nodes { spare[node] = @nodes[node].free_cores - 1 }
+
+  prices = List.filled_by(@nodes.size, node => {
+    @lowest_price(request.guest, node, sources[node], branch, spare)
+  })
+
+  var cost: i128 = 0
+  for node, memory in @buy_memory(request, prices) { cost += i128(memory) * prices[node] }
+  request.guest.mean(cost)
+}
+
+fn Host.lowest_price(
+  self,
+  guest: Guest,
+  to: Size,
+  sources: [Source],
+  branch: Branch,
+  spare: [Cores],
+) -> Price {
+  var price = memory_surcharge(@load_costs[to]), left = guest.cpus
+  for from in branch.cpu_nodes {
+    price += @distances[from][to] * millionths + @load_costs[from]
+    left -= 1
+  }
+
+  // All but one of the branch's nodes will be filled, which leaves only so many for higher nodes.
+  var left_for_higher = guest.cpus - (branch.cores - branch.largest + 1)
+  next_node = branch.next_node()
+  for source in sources {
+    if left == 0 { break }
+    var count = min(spare[source.node], left)
+    if source.node >= next_node {
+      count = min(count, left_for_higher)
+      left_for_higher -= count
+    }
+
+    price += count * source.price
+    left -= count
+  }
+
+  price
+}

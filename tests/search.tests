@@ -1,0 +1,40 @@
+// The search can only skip a branch once it has all the placements that were asked for. So asking
+// for every placement gives a ranking in which nothing was skipped, to compare with.
+
+import numa { Distance, Guest, Host, Load, Node, Options }
+import random
+
+// Its nodes are of a few kinds and sit in a few groups, so that many are alike or nearly so.
+fn random_host(edit rng: random.Rng, size: Size) -> Host {
+  kinds = List.filled_by(1 + rng.below(6), _ => {
+    load = Load { cpu: F64(rng.below(3)) / 4 }
+    Node { free_cores: rng.below(6), free_memory: rng.below(7) - 1, load }
+  })
+
+  group_count = 1 + rng.below(4)
+  groups = List.filled_by(size, _ => rng.below(group_count))
+  hops = List.filled_by(group_count, _ => List.filled_by(group_count, _ => 11 + rng.below(20)))
+  var distances = List.filled_by(size, from => {
+    List<Distance>.filled_by(size, to => if from == to {
+      10
+    } else {
+      hops[groups[from]][groups[to]]
+    })
+  })
+
+  for _ in 0..rng.below(3) { distances[rng.below(size)][rng.below(size)] = rng.below(40) }
+  Host.new(List.filled_by(size, _ => kinds[rng.below(kinds.size)]), distances)
+}
+
+test "skipping branches doesn't change the ranking" {
+  var rng = random.new(1)
+  for _ in 0..400 {
+    host = random_host(edit rng, 9)
+    guest = Guest { cpus: 1 + rng.below(16), memory: 1 + rng.below(16) }
+    allowance = rng.below(3)
+    count = 1 + rng.below(5)
+    all = host.place_overcommitted(guest, allowance, Options { count: 1 << 9 }).placements
+    expect host.place_overcommitted(guest, allowance, Options { count }).placements
+      == all.first_items(count)
+  }
+}
