@@ -4,7 +4,15 @@ pub module
 
 must only panic explicitly
 
-part src/load, src/host, src/score, src/placement, src/search, src/bound, src/rejection, src/rules
+part src/load
+part src/host
+part src/score
+part src/placement
+part src/search
+part src/bound
+part src/twins
+part src/rejection
+part src/rules
 
 pub type Positive = Int where it >= 1
 

@@ -17,6 +17,7 @@ data Lead { branch: Branch, bound: Points }
 // first, and takes the most promising branch first.
 fn Host.search(self, request: Request, options: Options) -> List<Placement> {
   sources = @sources()
+  lowest_twins = @lowest_twins()
   var best = List<Placement>(), pending: List<Lead> = [Lead { branch: Branch {}, bound: 0 }]
   while pending.pop() is some(lead) {
     // A branch's own nodes come before any longer list in it, so this settles ties too.
@@ -29,8 +30,11 @@ fn Host.search(self, request: Request, options: Options) -> List<Placement> {
       keep_best(edit best, placement, options.count)
     }
 
-    var leads = @extensions(request.guest, lead.branch)
-      .map(branch => { Lead { bound: @bound(request, sources, branch), branch } })
+    var leads = List<Lead>()
+    for branch in take @extensions(request.guest, lead.branch) {
+      if branch.winning_swaps(lowest_twins) >= options.count { continue }
+      leads.push(Lead { bound: @bound(request, sources, branch), branch })
+    }
 
     leads.sort_by_int(next => -next.bound.units)
     pending.append(leads)

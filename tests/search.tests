@@ -38,3 +38,19 @@ test "skipping branches doesn't change the ranking" {
       == all.first_items(count)
   }
 }
+
+fn flat_host(nodes: [Node]) -> Host {
+  distances = List.filled_by(nodes.size, from => {
+    List<Distance>.filled_by(nodes.size, to => if from == to { 10 } else { 20 })
+  })
+
+  Host.new(copy nodes, distances)
+}
+
+// Over four billion sets of eight nodes tie here.
+test "an idle host of 64 nodes is ranked without trying every tie" {
+  host = flat_host(List.filled(64, Node { free_cores: 16, free_memory: 64 }))
+  placements = host.place(Guest { cpus: 120, memory: 480 }).placements
+  expect placements.map(placement => placement.cpu_nodes)
+    == [[0, 1, 2, 3, 4, 5, 6, 7], [0, 1, 2, 3, 4, 5, 6, 8], [0, 1, 2, 3, 4, 5, 6, 9]]
+}
