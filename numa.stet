@@ -16,12 +16,15 @@ part src/rules
 
 pub type Positive = Int where it >= 1
 
-// `count` is the most placements to return.
-pub data Options { count: Positive = 3 }
+// `count` is the most placements to return. An exact search can take very long if a guest spans
+// many nodes of a large host. With `max_steps`, it stops after trying that many sets of nodes, or
+// at its first placement if that's later.
+pub data Options { count: Positive = 3, max_steps: Size? = none }
 
 // The placements are best first, and there are none only if the host has no room for the guest.
-// Each node that none of them uses has a rejection, in order of node number.
-pub data Ranking { placements: List<Placement>, rejections: List<Rejection> }
+// Each node that none of them uses has a rejection, in order of node number. If `max_steps`
+// stopped the search, `is_cut_short` is true, and there may be more or better placements.
+pub data Ranking { placements: List<Placement>, rejections: List<Rejection>, is_cut_short: Bool }
 
 // Ranks the ways to place a guest within each node's free cores and free memory.
 pub fn Host.place(self, guest: Guest, options: Options = Options {}) -> Ranking uses nothing {
@@ -49,9 +52,9 @@ fn Host.rank(self, request: Request, options: Options) -> Ranking {
   if shortfall(@nodes, request) is some(lacking) {
     reason = Reason.host_too_small(lacking)
     rejections = List.filled_by(@nodes.size, node => Rejection { node, reason })
-    return Ranking { placements: [], rejections }
+    return Ranking { placements: [], rejections, is_cut_short: false }
   }
 
-  placements = @search(request, options)
-  Ranking { rejections: @rejections(request, placements), placements }
+  (placements, is_cut_short) = @search(request, options)
+  Ranking { rejections: @rejections(request, placements), placements, is_cut_short }
 }

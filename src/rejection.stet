@@ -13,6 +13,8 @@ pub type Reason =
   | too_small(Shortfall)
   // The node could hold the whole guest, at this score, but other placements ranked higher.
   | outranked(Score)
+  // The node could hold the whole guest, but `max_steps` stopped the search before it was tried.
+  | not_tried
 
 // How much more the guest needs. At least one of the two is above 0.
 pub data Shortfall { cores: Cores, memory: Memory }
@@ -24,6 +26,7 @@ Reason is Shown {
       :full => "it has no cores or memory to give"
       :too_small(lacking) => "it's short of {lacking} to hold the guest alone"
       :outranked(score) => "it would score {score.total}, and other placements rank higher"
+      :not_tried => "the search stopped before trying it"
     }
   }
 }
@@ -52,20 +55,22 @@ fn Host.rejections(self, request: Request, placements: [Placement]) -> List<Reje
   var rejections = List<Rejection>()
   for node in 0..@nodes.size {
     if placements.any(placement => placement.uses_node(node)) { continue }
-    rejections.push(Rejection { node, reason: @reason_unused(request, node) })
+    rejections.push(Rejection { node, reason: @reason_unused(request, placements, node) })
   }
 
   rejections
 }
 
-fn Host.reason_unused(self, request: Request, node: Size) -> Reason {
+fn Host.reason_unused(self, request: Request, placements: [Placement], node: Size) -> Reason {
   if @nodes[node].free_cores == 0 and @nodes[node].room(request.allowance) == 0 { return :full }
   if shortfall([@nodes[node]], request) is some(lacking) { return :too_small(lacking) }
 
   var alone = Layout { cpus: List.filled(@nodes.size, 0), memory: List.filled(@nodes.size, 0) }
   alone.cpus[node] = request.guest.cpus
   alone.memory[node] = request.guest.memory
-  :outranked(@score_for(request.guest, alone))
+  score = @score_for(request.guest, alone)
+  is_outranked = placements.all(placement => placement.outranks(score.total, [node]))
+  if is_outranked { :outranked(score) } else { :not_tried }
 }
 
 fn Placement.uses_node(self, node: Size) -> Bool {

@@ -13,18 +13,22 @@ fn Branch.next_node(self) -> Size {
 // A branch that's still to be searched, in which nothing scores below `bound`.
 data Lead { branch: Branch, bound: Points }
 
-// Returns the best placements in order, with at most one for each set of nodes. It goes depth
-// first, and takes the most promising branch first.
-fn Host.search(self, request: Request, options: Options) -> List<Placement> {
+// Returns the best placements in order, with at most one for each set of nodes, and whether
+// `max_steps` stopped it. It goes depth first, and takes the most promising branch first.
+fn Host.search(self, request: Request, options: Options) -> (List<Placement>, Bool) {
   sources = @sources()
   lowest_twins = @lowest_twins()
   var best = List<Placement>(), pending: List<Lead> = [Lead { branch: Branch {}, bound: 0 }]
+  var steps_left = options.max_steps
   while pending.pop() is some(lead) {
     // A branch's own nodes come before any longer list in it, so this settles ties too.
     if best.get(options.count - 1) is some(last)
         and last.outranks(lead.bound, lead.branch.cpu_nodes) {
       continue
     }
+
+    if steps_left == 0 and not best.is_empty() { return (best, true) }
+    if steps_left is some(steps) and steps > 0 { steps_left = steps - 1 }
 
     if @place_on(request, lead.branch.cpu_nodes) is some(placement) {
       keep_best(edit best, placement, options.count)
@@ -40,7 +44,7 @@ fn Host.search(self, request: Request, options: Options) -> List<Placement> {
     pending.append(leads)
   }
 
-  best
+  (best, false)
 }
 
 // Returns each branch that has one more node, and leads to a placement, highest node first.

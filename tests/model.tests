@@ -96,6 +96,7 @@ test "each node is used or has a true reason" (sample: SampleHost, request: Samp
     ranking.placements.all(it => it.layout.cpus[node] == 0 and it.layout.memory[node] == 0)
   })
 
+  expect not ranking.is_cut_short
   expect ranking.rejections.map(rejection => rejection.node) == unused
   for rejection in ranking.rejections {
     cores = host.nodes[rejection.node].free_cores
@@ -105,6 +106,7 @@ test "each node is used or has a true reason" (sample: SampleHost, request: Samp
       :host_too_small(lacking) => {
         expect lacking == lack(guest, host.nodes.sum(node => Int(node.free_cores)), room.sum())
       }
+      :not_tried => expect false
       :full => expect cores == 0 and memory == 0
       :too_small(lacking) => expect lacking == lack(guest, cores, memory) and cores + memory > 0
       :outranked(score) => {

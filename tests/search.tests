@@ -1,7 +1,7 @@
 // The search can only skip a branch once it has all the placements that were asked for. So asking
 // for every placement gives a ranking in which nothing was skipped, to compare with.
 
-import numa { Distance, Guest, Host, Load, Node, Options }
+import numa { Distance, Guest, Host, Load, Node, Options, Rejection }
 import random
 
 // Its nodes are of a few kinds and sit in a few groups, so that many are alike or nearly so.
@@ -53,4 +53,42 @@ test "an idle host of 64 nodes is ranked without trying every tie" {
   placements = host.place(Guest { cpus: 120, memory: 480 }).placements
   expect placements.map(placement => placement.cpu_nodes)
     == [[0, 1, 2, 3, 4, 5, 6, 7], [0, 1, 2, 3, 4, 5, 6, 8], [0, 1, 2, 3, 4, 5, 6, 9]]
+}
+
+test "a search that's cut short says so, and still places the guest" {
+  var rng = random.new(2), cut_short = 0
+  for _ in 0..400 {
+    host = random_host(edit rng, 9)
+    guest = Guest { cpus: 1 + rng.below(16), memory: 1 + rng.below(16) }
+    exact = host.place(guest)
+    quick = host.place(guest, Options { max_steps: rng.below(20) })
+    expect quick.placements.is_empty() == exact.placements.is_empty()
+    if quick.is_cut_short { cut_short += 1 } else { expect quick == exact }
+  }
+
+  expect 50 < cut_short < 350
+}
+
+test "a node that would have ranked higher isn't said to be outranked" {
+  // Node 0 looks best at first, since 1 is near the memory on 3, and 2 is near the memory on 4.
+  // But it can only be paired with one of them.
+  cores = Node { free_cores: 1, free_memory: 0 }
+  memory = Node { free_cores: 0, free_memory: 1 }
+  host = Host.new(
+    [cores, cores, cores, memory, memory, Node { free_cores: 2, free_memory: 2 }],
+    [
+      [10, 90, 90, 20, 20, 90],
+      [90, 10, 90, 10, 90, 90],
+      [90, 90, 10, 90, 10, 90],
+      [90, 90, 90, 10, 90, 90],
+      [90, 90, 90, 90, 10, 90],
+      [90, 90, 90, 90, 90, 30],
+    ],
+  )
+
+  guest = Guest { cpus: 2, memory: 2 }
+  quick = host.place(guest, Options { max_steps: 0 })
+  expect quick.is_cut_short and quick.placements[0].score.total == 35
+  expect quick.rejections.last() == Rejection { node: 5, reason: :not_tried }
+  expect host.place(guest).placements[0].score.total == 30
 }
