@@ -28,6 +28,15 @@ pub data Ranking { placements: List<Placement>, rejections: List<Rejection>, is_
 
 // Ranks the ways to place a guest within each node's free cores and free memory.
 pub fn Host.place(self, guest: Guest, options: Options = Options {}) -> Ranking uses nothing {
+  claim every placement in result.placements {
+    @is_placement_of(guest, placement)
+      and @stays_within(placement.layout, 0)
+      and every excess in placement.overcommit { excess == 0 }
+  }
+
+  claim is_in_rank_order(result.placements) and result.placements.size <= options.count
+  claim result.placements.is_empty() == not has_room(@nodes, guest, 0)
+
   @rank(Request { guest, allowance: 0 }, options)
 }
 
@@ -42,6 +51,13 @@ pub restricted fn Host.place_overcommitted(
 ) -> Ranking {
   weakens "A node may be given more memory than it has free."
 
+  claim every placement in result.placements {
+    @is_placement_of(guest, placement) and @stays_within(placement.layout, allowance)
+  }
+
+  claim is_in_rank_order(result.placements) and result.placements.size <= options.count
+  claim result.placements.is_empty() == not has_room(@nodes, guest, allowance)
+
   @rank(Request { guest, allowance }, options)
 }
 
@@ -49,6 +65,10 @@ pub restricted fn Host.place_overcommitted(
 data Request { guest: Guest, allowance: Memory }
 
 fn Host.rank(self, request: Request, options: Options) -> Ranking {
+  claim every placement in result.placements { @satisfies(request, placement) }
+  claim is_in_rank_order(result.placements) and result.placements.size <= options.count
+  claim result.placements.is_empty() == not has_room(@nodes, request.guest, request.allowance)
+
   if shortfall(@nodes, request) is some(lacking) {
     reason = Reason.host_too_small(lacking)
     rejections = List.filled_by(@nodes.size, node => Rejection { node, reason })
@@ -56,5 +76,9 @@ fn Host.rank(self, request: Request, options: Options) -> Ranking {
   }
 
   (placements, is_cut_short) = @search(request, options)
+  if placements.is_empty() {
+    panic("the search finds a placement on any host that has room")
+  }
+
   Ranking { rejections: @rejections(request, placements), placements, is_cut_short }
 }

@@ -11,6 +11,8 @@ data Source { node: Size, price: CpuPrice }
 
 // For the memory on each node, lists the nodes that could run CPUs, cheapest first.
 fn Host.sources(self) -> List<List<Source>> {
+  claim @are_sources(result)
+
   List.filled_by(@nodes.size, to => {
     var sources = List<Source>()
     for from, node in @nodes {
@@ -24,6 +26,9 @@ fn Host.sources(self) -> List<List<Source>> {
 }
 
 fn Host.bound(self, request: Request, sources: [List<Source>], branch: Branch) -> Points {
+  proved require has_room(@nodes, request.guest, request.allowance)
+  proved require @are_sources(sources) and @is_branch(request.guest, branch)
+
   // Each of the branch's nodes has one CPU for certain, and may take more. So may any higher node.
   var spare = List<Cores>.filled_by(@nodes.size, node => {
     if node >= branch.next_node() { @nodes[node].free_cores } else { 0 }
@@ -35,8 +40,14 @@ fn Host.bound(self, request: Request, sources: [List<Source>], branch: Branch) -
     @lowest_price(request.guest, node, sources[node], branch, spare)
   })
 
+  memory = @buy_memory(request, prices)
   var cost: i128 = 0
-  for node, memory in @buy_memory(request, prices) { cost += i128(memory) * prices[node] }
+  for node, share in memory {
+    invariant 0 <= cost <= memory[..node].sum() * max_price
+
+    cost += i128(share) * prices[node]
+  }
+
   request.guest.mean(cost)
 }
 
@@ -48,8 +59,13 @@ fn Host.lowest_price(
   branch: Branch,
   spare: [Cores],
 ) -> Price {
-  var price = memory_surcharge(@load_costs[to]), left = guest.cpus
-  for from in branch.cpu_nodes {
+  proved require to < @nodes.size and spare.size == @nodes.size and @is_branch(guest, branch)
+  proved require every source in sources { source.node < @nodes.size }
+
+  var price = memory_surcharge(@load_costs[to]), left: Int = guest.cpus
+  for at, from in branch.cpu_nodes {
+    invariant left == guest.cpus - at and 0 <= price <= at * max_cpu_price + millionths
+
     price += @distances[from][to] * millionths + @load_costs[from]
     left -= 1
   }
@@ -58,6 +74,9 @@ fn Host.lowest_price(
   var left_for_higher = guest.cpus - (branch.cores - branch.largest + 1)
   next_node = branch.next_node()
   for source in sources {
+    invariant left >= 0 and left_for_higher >= 0
+    invariant 0 <= price <= (guest.cpus - left) * max_cpu_price + millionths
+
     if left == 0 { break }
     var count = min(spare[source.node], left)
     if source.node >= next_node {

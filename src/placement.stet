@@ -18,17 +18,30 @@ Placement is Equal
 //
 // Returns none if the nodes have too few cores, or so many that filling would leave one unused.
 fn Host.place_on(self, request: Request, cpu_nodes: [Size]) -> Placement? {
+  proved require has_room(@nodes, request.guest, request.allowance) and @is_node_set(cpu_nodes)
+  claim if result is some(placement) { @satisfies(request, placement) }
+
   var filled = List<Cores>.filled(@nodes.size, 0)
-  for node in cpu_nodes { filled[node] = @nodes[node].free_cores }
-  excess = filled.sum() - request.guest.cpus
+  for at, node in cpu_nodes {
+    invariant filled.size == @nodes.size
+    invariant every other, cores in filled {
+      cores == if cpu_nodes[..at].has(other) { @nodes[other].free_cores } else { 0 }
+    }
+
+    filled[node] = @nodes[node].free_cores
+  }
+
+  excess = filled.sum(cores => i128(cores)) - request.guest.cpus
   if excess < 0 { return none }
 
   // The highest node is tried first, so that a tie leaves more CPUs on the lower ones.
   var best: Placement? = none
   for partial in reverse cpu_nodes {
+    invariant if best is some(placement) { @satisfies(request, placement) }
+
     if filled[partial] <= excess { continue }
     var cpus = copy filled
-    cpus[partial] -= excess
+    cpus[partial] -= Int(excess)
     layout = Layout { memory: @spread_memory(request, cpus), cpus }
     score = @score_for(request.guest, layout)
     if best is some(rival) and rival.score.total <= score.total { continue }
@@ -41,6 +54,10 @@ fn Host.place_on(self, request: Request, cpu_nodes: [Size]) -> Placement? {
 
 // Returns the cheapest amount of memory for each node, given where the CPUs are.
 fn Host.spread_memory(self, request: Request, cpus: [Cores]) -> List<Memory> {
+  proved require has_room(@nodes, request.guest, request.allowance)
+  proved require cpus.size == @nodes.size and cpus.sum() <= max_cores
+  claim @is_memory_for(request, result)
+
   prices = List.filled_by(@nodes.size, node => @memory_price(node, cpus))
   @buy_memory(request, prices)
 }
@@ -51,27 +68,51 @@ data Offer { price: Price, node: Size, limit: Room }
 // Takes the cheapest memory first. The sort is stable, so where prices are equal, memory that's
 // free goes before any that's overcommitted, and then the lowest node goes first.
 fn Host.buy_memory(self, request: Request, prices: [Price]) -> List<Memory> {
+  proved require has_room(@nodes, request.guest, request.allowance) and prices.size == @nodes.size
+  claim @is_memory_for(request, result)
+
   var offers = @offers(prices, 0)
   if request.allowance > 0 { offers.append(@offers(prices, request.allowance)) }
   offers.sort_by_int(offer => offer.price)
 
   var memory = List<Memory>.filled(@nodes.size, 0), left: Memory = request.guest.memory
-  for offer in offers {
+  prove every node in 0..@nodes.size {
+    any offer in offers {
+      offer.node == node and offer.limit == room_of(@nodes[node], request.allowance)
+    }
+  }
+
+  for at, offer in offers {
+    invariant memory.size == @nodes.size and memory.sum() + left == request.guest.memory
+    invariant every node, share in memory { share <= room_of(@nodes[node], request.allowance) }
+    invariant left == 0 or every taken in offers[..at] { memory[taken.node] >= taken.limit }
+
+    if offer.limit <= memory[offer.node] { continue }
     amount = min(offer.limit - memory[offer.node], left)
     memory[offer.node] += amount
     left -= amount
   }
 
+  prove left == 0 or memory == @nodes.map(node => room_of(node, request.allowance))
+
   memory
 }
 
 fn Host.offers(self, prices: [Price], allowance: Memory) -> List<Offer> {
+  proved require prices.size == @nodes.size
+  claim result.size == @nodes.size
+  claim every node, offer in result {
+    offer.node == node and offer.limit == room_of(@nodes[node], allowance)
+  }
+
   List.filled_by(@nodes.size, node => {
     Offer { price: prices[node], node, limit: @nodes[node].room(allowance) }
   })
 }
 
 fn Host.overcommit(self, memory: [Memory]) -> List<Memory> {
+  proved require memory.size == @nodes.size
+
   List.filled_by(@nodes.size, node => max(memory[node] - @nodes[node].room(0), 0))
 }
 

@@ -42,8 +42,14 @@ Shortfall is Shown {
 
 // Returns none if these nodes together have room for the guest.
 fn shortfall(nodes: [Node], request: Request) -> Shortfall? {
+  claim (result is none) == has_room(nodes, request.guest, request.allowance)
+
   var cores: Cores = request.guest.cpus, memory: Memory = request.guest.memory
-  for node in nodes {
+  for at, node in nodes {
+    invariant cores == max(request.guest.cpus - nodes[..at].sum(it => it.free_cores), 0)
+    invariant memory
+      == max(request.guest.memory - nodes[..at].sum(it => room_of(it, request.allowance)), 0)
+
     cores -= min(cores, node.free_cores)
     memory -= min(memory, node.room(request.allowance))
   }
@@ -52,6 +58,8 @@ fn shortfall(nodes: [Node], request: Request) -> Shortfall? {
 }
 
 fn Host.rejections(self, request: Request, placements: [Placement]) -> List<Rejection> {
+  proved require every placement in placements { @is_shaped_for(placement.layout) }
+
   var rejections = List<Rejection>()
   for node in 0..@nodes.size {
     if placements.any(placement => placement.uses_node(node)) { continue }
@@ -62,6 +70,8 @@ fn Host.rejections(self, request: Request, placements: [Placement]) -> List<Reje
 }
 
 fn Host.reason_unused(self, request: Request, placements: [Placement], node: Size) -> Reason {
+  proved require node < @nodes.size
+
   if @nodes[node].free_cores == 0 and @nodes[node].room(request.allowance) == 0 { return :full }
   if shortfall([@nodes[node]], request) is some(lacking) { return :too_small(lacking) }
 
@@ -74,5 +84,7 @@ fn Host.reason_unused(self, request: Request, placements: [Placement], node: Siz
 }
 
 fn Placement.uses_node(self, node: Size) -> Bool {
+  proved require node < @layout.cpus.size and node < @layout.memory.size
+
   @layout.cpus[node] > 0 or @layout.memory[node] > 0
 }

@@ -101,3 +101,70 @@ spec fn surcharge(cost: LoadCost) -> Int {
 
   millionths * cost / (millionths + cost)
 }
+
+// The placement holds the whole guest, and what it says about itself is true.
+pub spec fn Host.is_placement_of(self, guest: Guest, placement: Placement) -> Bool {
+  layout = placement.layout
+  @is_shaped_for(layout)
+    and layout.holds(guest)
+    and @is_score_of(layout, placement.score)
+    and @is_node_set(placement.cpu_nodes)
+    and (every node, cpus in layout.cpus { (cpus > 0) == placement.cpu_nodes.has(node) })
+    and placement.overcommit.size == @nodes.size
+    and every node, excess in placement.overcommit {
+      excess == max(layout.memory[node] - max(@nodes[node].free_memory, 0), 0)
+    }
+}
+
+// No node is given more CPUs than it has free cores, and none that's given memory is left with
+// less than `-allowance` free.
+pub spec fn Host.stays_within(self, layout: Layout, allowance: Int) -> Bool {
+  @is_shaped_for(layout) and every number, node in @nodes {
+    layout.cpus[number] <= node.free_cores
+      and (layout.memory[number] == 0 or node.free_memory - layout.memory[number] >= -allowance)
+  }
+}
+
+pub spec fn is_in_rank_order(placements: [Placement]) -> Bool {
+  every at in 1..placements.size {
+    placements[at - 1].score.total < placements[at].score.total
+      or (placements[at - 1].score.total == placements[at].score.total
+        and placements[at - 1].cpu_nodes <= placements[at].cpu_nodes)
+  }
+}
+
+pub spec fn has_room(nodes: [Node], guest: Guest, allowance: Int) -> Bool {
+  nodes.sum(node => node.free_cores) >= guest.cpus
+    and nodes.sum(node => room_of(node, allowance)) >= guest.memory
+}
+
+spec fn room_of(node: Node, allowance: Int) -> Int { max(node.free_memory + allowance, 0) }
+
+spec fn Host.satisfies(self, request: Request, placement: Placement) -> Bool {
+  @is_placement_of(request.guest, placement) and @stays_within(placement.layout, request.allowance)
+}
+
+spec fn Host.is_memory_for(self, request: Request, memory: [Memory]) -> Bool {
+  memory.size == @nodes.size
+    and memory.sum() == request.guest.memory
+    and every node, share in memory { share <= room_of(@nodes[node], request.allowance) }
+}
+
+// The nodes are in rising order, and each has a free core.
+spec fn Host.is_node_set(self, cpu_nodes: [Size]) -> Bool {
+  (every node in cpu_nodes { node < @nodes.size and @nodes[node].free_cores > 0 })
+    and every at in 1..cpu_nodes.size { cpu_nodes[at - 1] < cpu_nodes[at] }
+}
+
+spec fn Host.is_branch(self, guest: Guest, branch: Branch) -> Bool {
+  @is_node_set(branch.cpu_nodes)
+    and (branch.largest > 0 or branch.cpu_nodes.size == 0)
+    and 0 <= branch.cores - branch.largest < guest.cpus
+    and branch.cpu_nodes.size <= branch.cores - branch.largest + 1
+}
+
+spec fn Host.are_sources(self, sources: [List<Source>]) -> Bool {
+  sources.size == @nodes.size and every row in sources {
+    every source in row { source.node < @nodes.size }
+  }
+}

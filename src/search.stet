@@ -6,7 +6,7 @@ part of numa
 // `cores` is how many they have free in all, and `largest` is the most that one of them has.
 data Branch { cpu_nodes: List<Size> = [], cores: Int = 0, largest: Cores = 0 }
 
-fn Branch.next_node(self) -> Size {
+fn Branch.next_node(self) -> Int {
   if @cpu_nodes.last() is some(last) { last + 1 } else { 0 }
 }
 
@@ -16,11 +16,19 @@ data Lead { branch: Branch, bound: Points }
 // Returns the best placements in order, with at most one for each set of nodes, and whether
 // `max_steps` stopped it. It goes depth first, and takes the most promising branch first.
 fn Host.search(self, request: Request, options: Options) -> (List<Placement>, Bool) {
+  proved require has_room(@nodes, request.guest, request.allowance)
+  claim every placement in result.0 { @satisfies(request, placement) }
+  claim is_in_rank_order(result.0) and result.0.size <= options.count
+
   sources = @sources()
   lowest_twins = @lowest_twins()
   var best = List<Placement>(), pending: List<Lead> = [Lead { branch: Branch {}, bound: 0 }]
   var steps_left = options.max_steps
   while pending.pop() is some(lead) {
+    invariant every other in pending { @is_branch(request.guest, other.branch) }
+    invariant every placement in best { @satisfies(request, placement) }
+    invariant is_in_rank_order(best) and best.size <= options.count
+
     // A branch's own nodes come before any longer list in it, so this settles ties too.
     if best.get(options.count - 1) is some(last)
         and last.outranks(lead.bound, lead.branch.cpu_nodes) {
@@ -35,12 +43,14 @@ fn Host.search(self, request: Request, options: Options) -> (List<Placement>, Bo
     }
 
     var leads = List<Lead>()
-    for branch in take @extensions(request.guest, lead.branch) {
+    for branch in @extensions(request.guest, lead.branch) {
+      invariant every other in leads { @is_branch(request.guest, other.branch) }
+
       if branch.winning_swaps(lowest_twins) >= options.count { continue }
       leads.push(Lead { bound: @bound(request, sources, branch), branch })
     }
 
-    leads.sort_by_int(next => -next.bound.units)
+    leads.sort_with((a, b) => a.bound > b.bound)
     pending.append(leads)
   }
 
@@ -49,8 +59,13 @@ fn Host.search(self, request: Request, options: Options) -> (List<Placement>, Bo
 
 // Returns each branch that has one more node, and leads to a placement, highest node first.
 fn Host.extensions(self, guest: Guest, branch: Branch) -> List<Branch> {
-  var extensions = List<Branch>(), later_cores = 0
+  proved require @is_branch(guest, branch)
+  claim every longer in result { @is_branch(guest, longer) }
+
+  var extensions = List<Branch>(), later_cores: i128 = 0
   for node in reverse branch.next_node()..@nodes.size {
+    invariant every longer in extensions { @is_branch(guest, longer) }
+
     free = @nodes[node].free_cores
     cores = branch.cores + free
     largest = max(branch.largest, free)
@@ -68,6 +83,10 @@ fn Host.extensions(self, guest: Guest, branch: Branch) -> List<Branch> {
 
 // Adds a placement to a ranking, and drops the last one if there are then too many.
 fn keep_best(edit best: List<Placement>, take placement: Placement, count: Positive) {
+  proved require is_in_rank_order(best)
+  claim is_in_rank_order(best) and best.size <= count
+  claim every kept in best { kept == old placement or (old best).has(kept) }
+
   at = best.partition_point(other => other.outranks(placement.score.total, placement.cpu_nodes))
   best.insert(at, placement)
   best.truncate(count)

@@ -8,6 +8,8 @@ part of numa
 
 // Returns the lowest twin of each node, which may be the node itself.
 fn Host.lowest_twins(self) -> List<Size> {
+  claim result.size == @nodes.size
+
   var lowest = List<Size>()
   for node in 0..@nodes.size {
     var twin = node
@@ -26,6 +28,8 @@ fn Host.lowest_twins(self) -> List<Size> {
 
 // Whether the host would look the same to a guest if these two nodes swapped numbers.
 fn Host.are_twins(self, a: Size, b: Size) -> Bool {
+  proved require a < @nodes.size and b < @nodes.size
+
   if @nodes[a].free_cores != @nodes[b].free_cores { return false }
   if @nodes[a].free_memory != @nodes[b].free_memory { return false }
   if @load_costs[a] != @load_costs[b] { return false }
@@ -41,8 +45,10 @@ fn Host.are_twins(self, a: Size, b: Size) -> Bool {
 
 // Counts the ways to swap one of the branch's nodes for a lower twin that it passed over. Every
 // placement in the branch is outranked by at least that many others.
-fn Branch.winning_swaps(self, lowest_twins: [Size]) -> Int {
-  var swaps = 0
+fn Branch.winning_swaps(self, lowest_twins: [Size]) -> i128 {
+  proved require every node in @cpu_nodes { node < lowest_twins.size }
+
+  var swaps: i128 = 0
   for node in @cpu_nodes {
     for lower in lowest_twins[node]..node {
       if lowest_twins[lower] == lowest_twins[node] and not @cpu_nodes.has(lower) { swaps += 1 }
