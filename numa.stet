@@ -36,6 +36,7 @@ pub fn Host.place(self, guest: Guest, options: Options = Options {}) -> Ranking 
 
   claim is_in_rank_order(result.placements) and result.placements.size <= options.count
   claim result.placements.is_empty() == not has_room(@nodes, guest, 0)
+  claim @explains(guest, 0, result.placements, result.rejections)
 
   @rank(Request { guest, allowance: 0 }, options)
 }
@@ -57,6 +58,7 @@ pub restricted fn Host.place_overcommitted(
 
   claim is_in_rank_order(result.placements) and result.placements.size <= options.count
   claim result.placements.is_empty() == not has_room(@nodes, guest, allowance)
+  claim @explains(guest, allowance, result.placements, result.rejections)
 
   @rank(Request { guest, allowance }, options)
 }
@@ -68,6 +70,7 @@ fn Host.rank(self, request: Request, options: Options) -> Ranking {
   claim every placement in result.placements { @satisfies(request, placement) }
   claim is_in_rank_order(result.placements) and result.placements.size <= options.count
   claim result.placements.is_empty() == not has_room(@nodes, request.guest, request.allowance)
+  claim @explains(request.guest, request.allowance, result.placements, result.rejections)
 
   if shortfall(@nodes, request) is some(lacking) {
     reason = Reason.host_too_small(lacking)

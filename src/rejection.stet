@@ -43,6 +43,9 @@ Shortfall is Shown {
 // Returns none if these nodes together have room for the guest.
 fn shortfall(nodes: [Node], request: Request) -> Shortfall? {
   claim (result is none) == has_room(nodes, request.guest, request.allowance)
+  claim if result is some(lacking) {
+    is_shortfall(nodes, request.guest, request.allowance, lacking)
+  }
 
   var cores: Cores = request.guest.cpus, memory: Memory = request.guest.memory
   for at, node in nodes {
@@ -59,9 +62,22 @@ fn shortfall(nodes: [Node], request: Request) -> Shortfall? {
 
 fn Host.rejections(self, request: Request, placements: [Placement]) -> List<Rejection> {
   proved require every placement in placements { @is_shaped_for(placement.layout) }
+  claim @explains(request.guest, request.allowance, placements, result)
 
   var rejections = List<Rejection>()
   for node in 0..@nodes.size {
+    invariant every rejection in rejections {
+      rejection.node < node
+        and not is_used(rejection.node, placements)
+        and @is_true_of(
+          rejection.node, request.guest, request.allowance, placements, rejection.reason,
+        )
+    }
+
+    invariant every done in 0..node {
+      is_used(done, placements) or any rejection in rejections { rejection.node == done }
+    }
+
     if placements.any(placement => placement.uses_node(node)) { continue }
     rejections.push(Rejection { node, reason: @reason_unused(request, placements, node) })
   }
@@ -71,6 +87,7 @@ fn Host.rejections(self, request: Request, placements: [Placement]) -> List<Reje
 
 fn Host.reason_unused(self, request: Request, placements: [Placement], node: Size) -> Reason {
   proved require node < @nodes.size
+  claim @is_true_of(node, request.guest, request.allowance, placements, result)
 
   if @nodes[node].free_cores == 0 and @nodes[node].room(request.allowance) == 0 { return :full }
   if shortfall([@nodes[node]], request) is some(lacking) { return :too_small(lacking) }

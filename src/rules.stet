@@ -138,6 +138,54 @@ pub spec fn has_room(nodes: [Node], guest: Guest, allowance: Int) -> Bool {
     and nodes.sum(node => room_of(node, allowance)) >= guest.memory
 }
 
+// Each node is either used by a placement or rejected, and each rejection's reason is true.
+pub spec fn Host.explains(
+  self,
+  guest: Guest,
+  allowance: Int,
+  placements: [Placement],
+  rejections: [Rejection],
+) -> Bool {
+  (every node in 0..@nodes.size {
+    is_used(node, placements) or any rejection in rejections { rejection.node == node }
+  })
+    and every rejection in rejections {
+      not is_used(rejection.node, placements)
+        and @is_true_of(rejection.node, guest, allowance, placements, rejection.reason)
+    }
+}
+
+spec fn is_used(node: Int, placements: [Placement]) -> Bool {
+  any placement in placements {
+    (placement.layout.cpus.get(node) else 0) > 0 or (placement.layout.memory.get(node) else 0) > 0
+  }
+}
+
+spec fn Host.is_true_of(
+  self,
+  number: Int,
+  guest: Guest,
+  allowance: Int,
+  placements: [Placement],
+  reason: Reason,
+) -> Bool {
+  node = @nodes.get(number) else return false
+  match reason {
+    :host_too_small(lacking) => is_shortfall(@nodes, guest, allowance, lacking)
+    :full => node.free_cores == 0 and room_of(node, allowance) == 0
+    :too_small(lacking) => is_shortfall([node], guest, allowance, lacking)
+    :outranked(score) => has_room([node], guest, allowance)
+      and every placement in placements { placement.score.total <= score.total }
+    :not_tried => has_room([node], guest, allowance)
+  }
+}
+
+spec fn is_shortfall(nodes: [Node], guest: Guest, allowance: Int, lacking: Shortfall) -> Bool {
+  not has_room(nodes, guest, allowance)
+    and lacking.cores == max(guest.cpus - nodes.sum(node => node.free_cores), 0)
+    and lacking.memory == max(guest.memory - nodes.sum(node => room_of(node, allowance)), 0)
+}
+
 spec fn room_of(node: Node, allowance: Int) -> Int { max(node.free_memory + allowance, 0) }
 
 spec fn Host.satisfies(self, request: Request, placement: Placement) -> Bool {
