@@ -42,13 +42,10 @@ HostError is Shown {
 }
 
 // The weights say what each quantity of a load costs when it's saturated, in units of distance.
-pub fn Host.new(
-  take nodes: List<Node>,
-  take distances: List<List<Distance>>,
-  weights: Load = default_weights,
-) -> Host fails HostError {
+pub fn Host.new(nodes: [Node], distances: [List<Distance>], weights: Load = default_weights) -> Host
+    fails HostError {
   claim if succeeds {
-    identical(result.nodes, old nodes) and result.distances == old distances
+    identical(result.nodes, nodes) and result.distances == distances
   }
 
   if nodes.is_empty() { fail :no_nodes }

@@ -13,7 +13,7 @@ pub fn row_of(nodes: [Node]) -> Host {
     List<Distance>.filled_by(nodes.size, to => 10 + 10 * (from - to).abs())
   })
 
-  Host.new(copy nodes, distances)
+  Host.new(nodes, distances)
 }
 
 // The ranges are narrow so that ties, full nodes and overcommitted nodes are all common.

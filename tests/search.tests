@@ -44,7 +44,7 @@ fn flat_host(nodes: [Node]) -> Host {
     List<Distance>.filled_by(nodes.size, to => if from == to { 10 } else { 20 })
   })
 
-  Host.new(copy nodes, distances)
+  Host.new(nodes, distances)
 }
 
 // Over four billion sets of eight nodes tie here.
