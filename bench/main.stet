@@ -5,13 +5,15 @@ import random
 
 // A tiered host has four nodes to a socket, and four sockets to a board.
 type Topology = flat | tiered | scrambled
-type State = idle | busy
+
+// A quiet host's nodes differ only slightly in load, which gives the search many near ties.
+type State = idle | quiet | busy
 
 data Usage {}
 
 Usage is Shown {
   fn text(self) -> Text {
-    "usage: bench NODES flat|tiered|scrambled idle|busy CPUS GIB"
+    "usage: bench NODES flat|tiered|scrambled idle|quiet|busy CPUS GIB"
   }
 }
 
@@ -20,6 +22,10 @@ fn make_host(size: Size, topology: Topology, state: State) -> Host {
   nodes = List.filled_by(size, _ => {
     if state == :idle { return Node { free_cores: 16, free_memory: 64 } }
     load = Load { cpu: rng.float(), memory: rng.float(), bandwidth: rng.float() }
+    if state == :quiet {
+      return Node { free_cores: 16, free_memory: 64, load: load * 0.02 }
+    }
+
     Node { free_cores: 8 + rng.below(17), free_memory: 32 + rng.below(65), load }
   })
 
