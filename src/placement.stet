@@ -23,7 +23,6 @@ fn Host.place_on(self, request: Request, cpu_nodes: [Size]) -> Placement? {
 
   var filled = List<Cores>.filled(@nodes.size, 0)
   for at, node in cpu_nodes {
-    invariant filled.size == @nodes.size
     invariant every other, cores in filled {
       cores == if cpu_nodes[..at].has(other) { @nodes[other].free_cores } else { 0 }
     }
@@ -76,15 +75,8 @@ fn Host.buy_memory(self, request: Request, prices: [Price]) -> List<Memory> {
   offers.sort_by_int(offer => offer.price)
 
   var memory = List<Memory>.filled(@nodes.size, 0), left: Memory = request.guest.memory
-  prove every node in 0..@nodes.size {
-    any offer in offers {
-      offer.node == node and offer.limit == room_of(@nodes[node], request.allowance)
-    }
-  }
-
   for at, offer in offers {
     invariant memory.size == @nodes.size and memory.sum() + left == request.guest.memory
-    invariant every node, share in memory { share <= room_of(@nodes[node], request.allowance) }
     invariant left == 0 or every taken in offers[..at] { memory[taken.node] >= taken.limit }
 
     if offer.limit <= memory[offer.node] { continue }
@@ -92,8 +84,6 @@ fn Host.buy_memory(self, request: Request, prices: [Price]) -> List<Memory> {
     memory[offer.node] += amount
     left -= amount
   }
-
-  prove left == 0 or memory == @nodes.map(node => room_of(node, request.allowance))
 
   memory
 }

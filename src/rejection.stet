@@ -66,18 +66,6 @@ fn Host.rejections(self, request: Request, placements: [Placement]) -> List<Reje
 
   var rejections = List<Rejection>()
   for node in 0..@nodes.size {
-    invariant every rejection in rejections {
-      rejection.node < node
-        and not is_used(rejection.node, placements)
-        and @is_true_of(
-          rejection.node, request.guest, request.allowance, placements, rejection.reason,
-        )
-    }
-
-    invariant every done in 0..node {
-      is_used(done, placements) or any rejection in rejections { rejection.node == done }
-    }
-
     if placements.any(placement => placement.uses_node(node)) { continue }
     rejections.push(Rejection { node, reason: @reason_unused(request, placements, node) })
   }

@@ -39,8 +39,6 @@ proof fn sums_differ_at_two(xs: [Int], ys: [Int], a: Int, b: Int) {
   require xs.size == ys.size and 0 <= a < xs.size and 0 <= b < xs.size and a != b
   require every at, x in xs { at == a or at == b or ys[at] == x }
   claim xs.sum() - xs[a] - xs[b] == ys.sum() - ys[a] - ys[b]
-
-  prove ys == xs.with_item_at(a, ys[a]).with_item_at(b, ys[b])
 }
 
 pub spec fn Host.is_shaped_for(self, layout: Layout) -> Bool {

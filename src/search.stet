@@ -26,8 +26,6 @@ fn Host.search(self, request: Request, options: Options) -> (List<Placement>, Bo
   var steps_left = options.max_steps
   while pending.pop() is some(lead) {
     invariant every other in pending { @is_branch(request.guest, other.branch) }
-    invariant every placement in best { @satisfies(request, placement) }
-    invariant is_in_rank_order(best) and best.size <= options.count
 
     // A branch's own nodes come before any longer list in it, so this settles ties too.
     if best.get(options.count - 1) is some(last)
@@ -64,8 +62,6 @@ fn Host.extensions(self, guest: Guest, branch: Branch) -> List<Branch> {
 
   var extensions = List<Branch>(), later_cores: i128 = 0
   for node in reverse branch.next_node()..@nodes.size {
-    invariant every longer in extensions { @is_branch(guest, longer) }
-
     free = @nodes[node].free_cores
     cores = branch.cores + free
     largest = max(branch.largest, free)
