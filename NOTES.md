@@ -23,3 +23,15 @@
 6. The ranking is in order of score, and ties go to the lowest node numbers. Unless I cut the
    search short, nothing scores better than its first placement.
 7. Every node is either used by a placement that I'm given, or rejected with a true reason.
+
+## Other rules
+
+- Within one placement, memory that's equally good is taken from the lowest node first, but free
+  memory goes before any that's overcommitted. If CPUs can be split in equally good ways, the
+  highest node is the one that isn't filled.
+- Overcommitting adds nothing to a score, since that would break rule 5. So the marked call may
+  overcommit a near node while a far one has memory free. To overcommit only as a last resort, call
+  `place` first, as the demo does.
+- Distances needn't be symmetric, and a node needn't be nearest to itself.
+- A host with no nodes is refused.
+- Rejections come in order of node number.
