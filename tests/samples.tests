@@ -1,6 +1,5 @@
 // Hosts for the tests to share.
 
-import arrays
 import numa { Distance, Host, Load, Node }
 
 pub fn node(free_cores: Int, free_memory: Int, cpu_load: F64 = 0.0) -> Node {
@@ -26,8 +25,8 @@ pub data SampleHost { nodes: [SampleNode; 6], missing: Few }
 pub fn SampleHost.host(self) -> Host {
   samples = @nodes[@missing..]
   nodes = samples.map(sample => {
-    [cpu, memory, bandwidth] = arrays.map(sample.load, tenths => F64(tenths) / 10)
-    load = Load { cpu, memory, bandwidth }
+    [cpu, memory, bandwidth] = sample.load
+    load = Load { cpu: F64(cpu), memory: F64(memory), bandwidth: F64(bandwidth) } / 10
     Node { free_cores: sample.cores, free_memory: sample.memory, load }
   })
 
