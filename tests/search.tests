@@ -69,6 +69,17 @@ test "a search that's cut short says so, and still places the guest" {
   expect 50 < cut_short < 350
 }
 
+// The first step is the empty set. Each later one is a single node here, and so gives a placement.
+test "both calls take exactly the steps that they're allowed" {
+  host = flat_host(List.filled(8, Node { free_cores: 1, free_memory: 1 }))
+  guest = Guest { cpus: 1, memory: 1 }
+  max_steps = each(0..=10)
+  options = Options { count: 99, max_steps }
+  ranking = each(host.place(guest, options), host.place_overcommitted(guest, 1, options))
+  expect ranking.placements.size == (max_steps - 1).clamp(1, 8)
+  expect ranking.is_cut_short == (max_steps < 9)
+}
+
 test "a node that would have ranked higher isn't said to be outranked" {
   // Node 0 looks best at first, since 1 is near the memory on 3, and 2 is near the memory on 4.
   // But it can only be paired with one of them.
@@ -91,4 +102,31 @@ test "a node that would have ranked higher isn't said to be outranked" {
   expect quick.is_cut_short and quick.placements[0].score.total == 35
   expect quick.rejections.last() == Rejection { node: 5, reason: :not_tried }
   expect host.place(guest).placements[0].score.total == 30
+}
+
+test "a node that ties with a placement is only outranked if its number is higher" {
+  // The nodes in the middle mislead the search as they do above. Either end would score 35.
+  cores = Node { free_cores: 1, free_memory: 0 }
+  memory = Node { free_cores: 0, free_memory: 1 }
+  whole = Node { free_cores: 2, free_memory: 2 }
+  host = Host.new(
+    [whole, cores, cores, cores, memory, memory, whole],
+    [
+      [35, 90, 90, 90, 90, 90, 90],
+      [90, 10, 90, 90, 20, 20, 90],
+      [90, 90, 10, 90, 10, 90, 90],
+      [90, 90, 90, 10, 90, 10, 90],
+      [90, 90, 90, 90, 10, 90, 90],
+      [90, 90, 90, 90, 90, 10, 90],
+      [90, 90, 90, 90, 90, 90, 35],
+    ],
+  )
+
+  guest = Guest { cpus: 2, memory: 2 }
+  quick = host.place(guest, Options { max_steps: 0 })
+  expect quick.placements.map(it => (it.score.total, it.cpu_nodes)) == [(35, [1, 2])]
+  expect quick.rejections.first() == Rejection { node: 0, reason: :not_tried }
+  expect quick.rejections.last()
+    == Rejection { node: 6, reason: :outranked(quick.placements[0].score) }
+  expect host.place(guest).placements[0].cpu_nodes == [0]
 }
