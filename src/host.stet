@@ -44,8 +44,11 @@ HostError is Shown {
 // The weights say what each quantity of a load costs when it's saturated, in units of distance.
 pub fn Host.new(nodes: [Node], distances: [List<Distance>], weights: Load = default_weights) -> Host
     fails HostError {
+  claim succeeds == describes_a_host(nodes, distances, weights)
   claim if succeeds {
-    identical(result.nodes, nodes) and result.distances == distances
+    identical(result.nodes, nodes)
+      and result.distances == distances
+      and result.is_weighed_by(weights)
   }
 
   if nodes.is_empty() { fail :no_nodes }

@@ -38,6 +38,7 @@ fn Load.is_in_range(self) -> Bool {
 
 fn Load.cost(self, weights: Load) -> LoadCost {
   require @is_in_range() and weights.is_in_range()
+  claim is_busyness_of(self, weights, result)
 
   weighted = self * weights
   cost = (weighted.cpu + weighted.memory + weighted.bandwidth) * F64(millionths)

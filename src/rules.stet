@@ -41,6 +41,30 @@ proof fn sums_differ_at_two(xs: [Int], ys: [Int], a: Int, b: Int) {
   claim xs.sum() - xs[a] - xs[b] == ys.sum() - ys[a] - ys[b]
 }
 
+pub spec fn describes_a_host(nodes: [Node], distances: [List<Distance>], weights: Load) -> Bool {
+  nodes.size > 0
+    and distances.size == nodes.size
+    and (every row in distances { row.size == nodes.size })
+    and is_valid_load(weights)
+    and every node in nodes { is_valid_load(node.load) }
+}
+
+spec fn is_valid_load(load: Load) -> Bool {
+  0.0 <= load.cpu <= 1000.0 and 0.0 <= load.memory <= 1000.0 and 0.0 <= load.bandwidth <= 1000.0
+}
+
+// The busyness that the scores use for each node comes from that node's load and these weights.
+pub spec fn Host.is_weighed_by(self, weights: Load) -> Bool {
+  every number, node in @nodes { is_busyness_of(node.load, weights, @load_costs[number]) }
+}
+
+// Busyness is the weighted sum of a load, to the nearest millionth. The 0.01 leaves room for the
+// rounding of floats.
+spec fn is_busyness_of(load: Load, weights: Load, cost: LoadCost) -> Bool {
+  sum = load.cpu * weights.cpu + load.memory * weights.memory + load.bandwidth * weights.bandwidth
+  (F64(cost) - sum * 1e6).abs() <= 0.51
+}
+
 pub spec fn Host.is_shaped_for(self, layout: Layout) -> Bool {
   layout.cpus.size == @nodes.size and layout.memory.size == @nodes.size
 }
