@@ -37,6 +37,8 @@ pub fn Host.place(self, guest: Guest, options: Options = Options {}) -> Ranking 
   claim is_in_rank_order(result.placements) and result.placements.size <= options.count
   claim result.placements.is_empty() == not has_room(@nodes, guest, 0)
   claim @explains(guest, 0, result.placements, result.rejections)
+  claim before Host.place_on { may_take_a_step(options) }
+  claim if result.is_cut_short { has_used_its_steps(options) }
 
   @rank(Request { guest, allowance: 0 }, options)
 }
@@ -59,6 +61,8 @@ pub restricted fn Host.place_overcommitted(
   claim is_in_rank_order(result.placements) and result.placements.size <= options.count
   claim result.placements.is_empty() == not has_room(@nodes, guest, allowance)
   claim @explains(guest, allowance, result.placements, result.rejections)
+  claim before Host.place_on { may_take_a_step(options) }
+  claim if result.is_cut_short { has_used_its_steps(options) }
 
   @rank(Request { guest, allowance }, options)
 }
@@ -71,6 +75,8 @@ fn Host.rank(self, request: Request, options: Options) -> Ranking {
   claim is_in_rank_order(result.placements) and result.placements.size <= options.count
   claim result.placements.is_empty() == not has_room(@nodes, request.guest, request.allowance)
   claim @explains(request.guest, request.allowance, result.placements, result.rejections)
+  claim before Host.place_on { may_take_a_step(options) }
+  claim if result.is_cut_short { has_used_its_steps(options) }
 
   if shortfall(@nodes, request) is some(lacking) {
     reason = Reason.host_too_small(lacking)

@@ -155,6 +155,15 @@ pub spec fn is_in_rank_order(placements: [Placement]) -> Bool {
   }
 }
 
+// A step is a call of `place_on`, which tries one set of nodes.
+spec fn has_used_its_steps(options: Options) -> Bool {
+  options.max_steps is some(limit) and Host.place_on.calls.size >= limit
+}
+
+spec fn may_take_a_step(options: Options) -> Bool {
+  not has_used_its_steps(options) or Host.place_on never returned some(_)
+}
+
 pub spec fn has_room(nodes: [Node], guest: Guest, allowance: Int) -> Bool {
   nodes.sum(node => node.free_cores) >= guest.cpus
     and nodes.sum(node => room_of(node, allowance)) >= guest.memory

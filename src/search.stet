@@ -19,6 +19,8 @@ fn Host.search(self, request: Request, options: Options) -> (List<Placement>, Bo
   proved require has_room(@nodes, request.guest, request.allowance)
   claim every placement in result.0 { @satisfies(request, placement) }
   claim is_in_rank_order(result.0) and result.0.size <= options.count
+  claim before Host.place_on { may_take_a_step(options) }
+  claim if result.1 { has_used_its_steps(options) }
 
   sources = @sources()
   lowest_twins = @lowest_twins()
@@ -26,6 +28,12 @@ fn Host.search(self, request: Request, options: Options) -> (List<Placement>, Bo
   var steps_left = options.max_steps
   while pending.pop() is some(lead) {
     invariant every other in pending { @is_branch(request.guest, other.branch) }
+    invariant (steps_left is none) == (options.max_steps is none)
+    invariant if options.max_steps is some(limit) {
+      steps_left == max(limit - Host.place_on.calls.size, 0)
+    }
+
+    invariant best.is_empty() == not Host.place_on returned some(_)
 
     // A branch's own nodes come before any longer list in it, so this settles ties too.
     if best.get(options.count - 1) is some(last)
@@ -80,7 +88,7 @@ fn Host.extensions(self, guest: Guest, branch: Branch) -> List<Branch> {
 // Adds a placement to a ranking, and drops the last one if there are then too many.
 fn keep_best(edit best: List<Placement>, take placement: Placement, count: Positive) {
   proved require is_in_rank_order(best)
-  claim is_in_rank_order(best) and best.size <= count
+  claim is_in_rank_order(best) and 1 <= best.size <= count
   claim every kept in best { kept == old placement or (old best).has(kept) }
 
   at = best.partition_point(other => other.outranks(placement.score.total, placement.cpu_nodes))
