@@ -19,7 +19,9 @@ Placement is Equal
 // Returns none if the nodes have too few cores, or so many that filling would leave one unused.
 fn Host.place_on(self, request: Request, cpu_nodes: [Size]) -> Placement? {
   proved require has_room(@nodes, request.guest, request.allowance) and @is_node_set(cpu_nodes)
-  claim if result is some(placement) { @satisfies(request, placement) }
+  claim if result is some(placement) {
+    @satisfies(request, placement) and placement.cpu_nodes == cpu_nodes
+  }
 
   var filled = List<Cores>.filled(@nodes.size, 0)
   for at, node in cpu_nodes {
@@ -36,7 +38,9 @@ fn Host.place_on(self, request: Request, cpu_nodes: [Size]) -> Placement? {
   // The highest node is tried first, so that a tie leaves more CPUs on the lower ones.
   var best: Placement? = none
   for partial in reverse cpu_nodes {
-    invariant if best is some(placement) { @satisfies(request, placement) }
+    invariant if best is some(placement) {
+      @satisfies(request, placement) and placement.cpu_nodes == cpu_nodes
+    }
 
     if filled[partial] <= excess { continue }
     var cpus = copy filled

@@ -147,12 +147,19 @@ pub spec fn Host.stays_within(self, layout: Layout, allowance: Int) -> Bool {
   }
 }
 
+// Each placement is ahead of all the later ones, and no two run their CPUs on the same nodes.
 pub spec fn is_in_rank_order(placements: [Placement]) -> Bool {
-  every at in 1..placements.size {
-    placements[at - 1].score.total < placements[at].score.total
-      or (placements[at - 1].score.total == placements[at].score.total
-        and placements[at - 1].cpu_nodes <= placements[at].cpu_nodes)
+  every at, later in placements {
+    every earlier in 0..at {
+      placements[earlier].is_ahead_of(later.score.total.units, later.cpu_nodes)
+        and placements[earlier].cpu_nodes != later.cpu_nodes
+    }
   }
+}
+
+// It scores less than this many millionths, or the same on lower nodes.
+pub spec fn Placement.is_ahead_of(self, total: Int, cpu_nodes: [Size]) -> Bool {
+  @score.total.units < total or (@score.total.units == total and @cpu_nodes < cpu_nodes)
 }
 
 // A step is a call of `place_on`, which tries one set of nodes.
@@ -245,5 +252,23 @@ spec fn Host.is_branch(self, guest: Guest, branch: Branch) -> Bool {
 spec fn Host.are_sources(self, sources: [List<Source>]) -> Bool {
   sources.size == @nodes.size and every row in sources {
     every source in row { source.node < @nodes.size }
+  }
+}
+
+spec fn Branch.extends(self, parent: Branch) -> Bool {
+  @cpu_nodes.size == parent.cpu_nodes.size + 1 and parent.cpu_nodes.is_prefix_of(@cpu_nodes)
+}
+
+// Whether this set of nodes is in any of the leads' branches.
+spec fn leads_to(leads: [Lead], cpu_nodes: [Size]) -> Bool {
+  any lead in leads { lead.branch.cpu_nodes.is_prefix_of(cpu_nodes) }
+}
+
+// No set of nodes is in two of the leads' branches.
+spec fn are_disjoint(leads: [Lead]) -> Bool {
+  every i, a in leads {
+    every j, b in leads {
+      i == j or not a.branch.cpu_nodes.is_prefix_of(b.branch.cpu_nodes)
+    }
   }
 }

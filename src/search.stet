@@ -28,6 +28,9 @@ fn Host.search(self, request: Request, options: Options) -> (List<Placement>, Bo
   var steps_left = options.max_steps
   while pending.pop() is some(lead) {
     invariant every other in pending { @is_branch(request.guest, other.branch) }
+    invariant are_disjoint(pending)
+      and every placement in best { not leads_to(pending, placement.cpu_nodes) }
+    invariant is_in_rank_order(best)
     invariant (steps_left is none) == (options.max_steps is none)
     invariant if options.max_steps is some(limit) {
       steps_left == max(limit - Host.place_on.calls.size, 0)
@@ -48,28 +51,62 @@ fn Host.search(self, request: Request, options: Options) -> (List<Placement>, Bo
       keep_best(edit best, placement, options.count)
     }
 
-    var leads = List<Lead>()
-    for branch in @extensions(request.guest, lead.branch) {
-      invariant every other in leads { @is_branch(request.guest, other.branch) }
-
-      if branch.winning_swaps(lowest_twins) >= options.count { continue }
-      leads.push(Lead { bound: @bound(request, sources, branch), branch })
-    }
-
-    leads.sort_with((a, b) => a.bound > b.bound)
-    pending.append(leads)
+    pending.append(@leads(request, options.count, sources, lowest_twins, lead.branch))
   }
 
   (best, false)
 }
 
+// Returns the extensions of a branch that are worth searching, with the most promising last.
+fn Host.leads(
+  self,
+  request: Request,
+  count: Positive,
+  sources: [List<Source>],
+  lowest_twins: [Size],
+  parent: Branch,
+) -> List<Lead> {
+  proved require has_room(@nodes, request.guest, request.allowance)
+  proved require @are_sources(sources) and lowest_twins.size == @nodes.size
+  proved require @is_branch(request.guest, parent)
+  claim every lead in result {
+    @is_branch(request.guest, lead.branch) and lead.branch.extends(parent)
+  }
+
+  claim result.all_distinct(lead => lead.branch.next_node())
+
+  branches = @extensions(request.guest, parent)
+  var leads = List<Lead>()
+  for at, branch in branches {
+    invariant every lead in leads {
+      @is_branch(request.guest, lead.branch) and lead.branch.extends(parent)
+    }
+
+    invariant every lead in leads {
+      every later in at..branches.size { branches[later].next_node() < lead.branch.next_node() }
+    }
+
+    invariant leads.all_distinct(lead => lead.branch.next_node())
+
+    if branch.winning_swaps(lowest_twins) >= count { continue }
+    leads.push(Lead { bound: @bound(request, sources, branch), branch })
+  }
+
+  leads.sort_with((a, b) => a.bound > b.bound)
+  leads
+}
+
 // Returns each branch that has one more node, and leads to a placement, highest node first.
 fn Host.extensions(self, guest: Guest, branch: Branch) -> List<Branch> {
   proved require @is_branch(guest, branch)
-  claim every longer in result { @is_branch(guest, longer) }
+  claim every longer in result { @is_branch(guest, longer) and longer.extends(branch) }
+  claim result.strictly_sorted((a, b) => a.next_node() > b.next_node())
 
   var extensions = List<Branch>(), later_cores: i128 = 0
   for node in reverse branch.next_node()..@nodes.size {
+    invariant every longer in extensions { longer.next_node() > node }
+    invariant extensions.strictly_sorted((a, b) => a.next_node() > b.next_node())
+
     free = @nodes[node].free_cores
     cores = branch.cores + free
     largest = max(branch.largest, free)
@@ -88,6 +125,7 @@ fn Host.extensions(self, guest: Guest, branch: Branch) -> List<Branch> {
 // Adds a placement to a ranking, and drops the last one if there are then too many.
 fn keep_best(edit best: List<Placement>, take placement: Placement, count: Positive) {
   proved require is_in_rank_order(best)
+  proved require every kept in best { kept.cpu_nodes != placement.cpu_nodes }
   claim is_in_rank_order(best) and 1 <= best.size <= count
   claim every kept in best { kept == old placement or (old best).has(kept) }
 
