@@ -13,6 +13,7 @@ part src/bound
 part src/twins
 part src/rejection
 part src/rules
+part proofs/placement
 
 pub type Positive = Int where it >= 1
 

@@ -60,9 +60,25 @@ fn Host.spread_memory(self, request: Request, cpus: [Cores]) -> List<Memory> {
   proved require has_room(@nodes, request.guest, request.allowance)
   proved require cpus.size == @nodes.size and cpus.sum() <= max_cores
   claim @is_memory_for(request, result)
+  claim every rival: Layout {
+    if @fits(request.guest, request.allowance, rival) and rival.cpus == cpus {
+      range_list(0, @nodes.size).sum(node => result[node] * @price(node, cpus)) <= @cost_of(rival)
+    }
+  }
 
   prices = List.filled_by(@nodes.size, node => @memory_price(node, cpus))
-  @buy_memory(request, prices)
+  memory = @buy_memory(request, prices)
+  prove bill(memory, prices)
+    == range_list(0, @nodes.size).sum(node => memory[node] * @price(node, cpus))
+  prove every rival: Layout {
+    if @fits(request.guest, request.allowance, rival) and rival.cpus == cpus {
+      bill(memory, prices) <= @cost_of(rival)
+    }
+  } by {
+    layout_costs_at_least(self, request, prices, memory, rival)
+  }
+
+  memory
 }
 
 // A node's offer to raise its share of the guest's memory as far as `limit`.
@@ -72,16 +88,26 @@ data Offer { price: Price, node: Size, limit: Room }
 // free goes before any that's overcommitted, and then the lowest node goes first.
 fn Host.buy_memory(self, request: Request, prices: [Price]) -> List<Memory> {
   proved require has_room(@nodes, request.guest, request.allowance) and prices.size == @nodes.size
-  claim @is_memory_for(request, result)
+  claim @is_memory_for(request, result) and @is_cheapest_first(request, prices, result)
 
   var offers = @offers(prices, 0)
   if request.allowance > 0 { offers.append(@offers(prices, request.allowance)) }
   offers.sort_by_int(offer => offer.price)
+  prove every offer in offers {
+    offer.node < @nodes.size and offer.price == prices[offer.node]
+  }
+
+  prove every number, node in @nodes {
+    any offer in offers {
+      offer.node == number and offer.limit == room_of(node, request.allowance)
+    }
+  }
 
   var memory = List<Memory>.filled(@nodes.size, 0), left: Memory = request.guest.memory
   for at, offer in offers {
     invariant memory.size == @nodes.size and memory.sum() + left == request.guest.memory
     invariant left == 0 or every taken in offers[..at] { memory[taken.node] >= taken.limit }
+    invariant @is_cheapest_first(request, prices, memory)
 
     if offer.limit <= memory[offer.node] { continue }
     amount = min(offer.limit - memory[offer.node], left)
@@ -96,7 +122,9 @@ fn Host.offers(self, prices: [Price], allowance: Memory) -> List<Offer> {
   proved require prices.size == @nodes.size
   claim result.size == @nodes.size
   claim every node, offer in result {
-    offer.node == node and offer.limit == room_of(@nodes[node], allowance)
+    offer.node == node
+      and offer.price == prices[node]
+      and offer.limit == room_of(@nodes[node], allowance)
   }
 
   List.filled_by(@nodes.size, node => {

@@ -84,7 +84,20 @@ pub spec fn Host.is_score_of(self, layout: Layout, score: Score) -> Bool {
   @is_shaped_for(layout)
     and pairs > 0
     and score.distance.units == nodes.sum(to => @distance_cost(layout, to)) / pairs
-    and score.total.units == nodes.sum(to => @total_cost(layout, to)) / pairs
+    and score.total.units == @cost_of(layout) / pairs
+}
+
+// What a layout's total score would be, in millionths.
+pub spec fn Host.total_of(self, guest: Guest, layout: Layout) -> Int {
+  require @is_shaped_for(layout)
+
+  @cost_of(layout) / (guest.cpus * guest.memory)
+}
+
+spec fn Host.cost_of(self, layout: Layout) -> Int {
+  require @is_shaped_for(layout)
+
+  range_list(0, @nodes.size).sum(to => @total_cost(layout, to))
 }
 
 spec fn Host.distance_cost(self, layout: Layout, node: Int) -> Int {
@@ -145,6 +158,10 @@ pub spec fn Host.stays_within(self, layout: Layout, allowance: Int) -> Bool {
     layout.cpus[number] <= node.free_cores
       and (layout.memory[number] == 0 or node.free_memory - layout.memory[number] >= -allowance)
   }
+}
+
+pub spec fn Host.fits(self, guest: Guest, allowance: Int, layout: Layout) -> Bool {
+  @stays_within(layout, allowance) and layout.holds(guest)
 }
 
 // Each placement is ahead of all the later ones, and no two run their CPUs on the same nodes.
