@@ -37,6 +37,7 @@ pub fn Host.place(self, guest: Guest, options: Options = Options {}) -> Ranking 
 
   claim is_in_rank_order(result.placements) and result.placements.size <= options.count
   claim result.placements.is_empty() == not has_room(@nodes, guest, 0)
+  claim every placement in result.placements { @is_best_on_its_nodes(guest, 0, placement) }
   claim @explains(guest, 0, result.placements, result.rejections)
   claim before Host.place_on { may_take_a_step(options) }
   claim if result.is_cut_short { has_used_its_steps(options) }
@@ -61,6 +62,7 @@ pub restricted fn Host.place_overcommitted(
 
   claim is_in_rank_order(result.placements) and result.placements.size <= options.count
   claim result.placements.is_empty() == not has_room(@nodes, guest, allowance)
+  claim every placement in result.placements { @is_best_on_its_nodes(guest, allowance, placement) }
   claim @explains(guest, allowance, result.placements, result.rejections)
   claim before Host.place_on { may_take_a_step(options) }
   claim if result.is_cut_short { has_used_its_steps(options) }
@@ -75,6 +77,10 @@ fn Host.rank(self, request: Request, options: Options) -> Ranking {
   claim every placement in result.placements { @satisfies(request, placement) }
   claim is_in_rank_order(result.placements) and result.placements.size <= options.count
   claim result.placements.is_empty() == not has_room(@nodes, request.guest, request.allowance)
+  claim every placement in result.placements {
+    @is_best_on_its_nodes(request.guest, request.allowance, placement)
+  }
+
   claim @explains(request.guest, request.allowance, result.placements, result.rejections)
   claim before Host.place_on { may_take_a_step(options) }
   claim if result.is_cut_short { has_used_its_steps(options) }

@@ -87,3 +87,38 @@ proof fn layout_costs_at_least(
 
   sum_le(nodes, node => layout.memory[node] * prices[node], node => host.total_cost(layout, node))
 }
+
+proof fn means_keep_order(guest: Guest, low: Int, high: Int) {
+  require low <= high
+  claim low / (guest.cpus * guest.memory) <= high / (guest.cpus * guest.memory)
+}
+
+// These are the CPUs that `place_on` tries when it leaves cores free on the node `partial`.
+spec fn is_filled_but_for(cpus: [Cores], filled: [Cores], partial: Int, excess: Int) -> Bool {
+  cpus.size == filled.size
+    and 0 <= partial < cpus.size
+    and cpus[partial] > 0
+    and every node, count in cpus {
+      count == if node == partial { filled[node] - excess } else { filled[node] }
+    }
+}
+
+proof fn candidate_is_tried(host: Host, request: Request, filled: [Cores], layout: Layout) {
+  require host.is_candidate(request.guest, request.allowance, layout)
+    and filled.size == host.nodes.size
+  require every node, cores in filled {
+    cores == if layout.cpu_nodes().has(node) { host.nodes[node].free_cores } else { 0 }
+  }
+
+  claim filled.sum() >= request.guest.cpus
+  claim any partial in layout.cpu_nodes() {
+    is_filled_but_for(layout.cpus, filled, partial, filled.sum() - request.guest.cpus)
+  }
+
+  if range_list(0, filled.size).first_where(node => host.fills_all_but(layout, node))
+      is some(partial) {
+    prove layout.cpus == filled.with_item_at(partial, layout.cpus[partial])
+    prove is_filled_but_for(layout.cpus, filled, partial, filled.sum() - request.guest.cpus)
+    prove layout.cpu_nodes().has(partial)
+  }
+}

@@ -20,7 +20,15 @@ Placement is Equal
 fn Host.place_on(self, request: Request, cpu_nodes: [Size]) -> Placement? {
   proved require has_room(@nodes, request.guest, request.allowance) and @is_node_set(cpu_nodes)
   claim if result is some(placement) {
-    @satisfies(request, placement) and placement.cpu_nodes == cpu_nodes
+    @satisfies(request, placement)
+      and placement.cpu_nodes == cpu_nodes
+      and @is_best_on_its_nodes(request.guest, request.allowance, placement)
+  }
+
+  claim every rival: Layout {
+    if @is_candidate(request.guest, request.allowance, rival) and rival.cpu_nodes() == cpu_nodes {
+      result is not none
+    }
   }
 
   var filled = List<Cores>.filled(@nodes.size, 0)
@@ -33,13 +41,33 @@ fn Host.place_on(self, request: Request, cpu_nodes: [Size]) -> Placement? {
   }
 
   excess = filled.sum(cores => i128(cores)) - request.guest.cpus
+  prove every rival: Layout {
+    if @is_candidate(request.guest, request.allowance, rival) and rival.cpu_nodes() == cpu_nodes {
+      excess >= 0
+        and any partial in cpu_nodes { is_filled_but_for(rival.cpus, filled, partial, excess) }
+    }
+  } by {
+    candidate_is_tried(self, request, filled, rival)
+  }
+
   if excess < 0 { return none }
 
   // The highest node is tried first, so that a tie leaves more CPUs on the lower ones.
   var best: Placement? = none
-  for partial in reverse cpu_nodes {
+  for at, partial in reverse cpu_nodes {
     invariant if best is some(placement) {
-      @satisfies(request, placement) and placement.cpu_nodes == cpu_nodes
+      @satisfies(request, placement)
+        and placement.cpu_nodes == cpu_nodes
+        and @is_candidate(request.guest, request.allowance, placement.layout)
+    }
+
+    invariant every rival: Layout {
+      every tried in at..cpu_nodes.size {
+        if @fits(request.guest, request.allowance, rival)
+            and is_filled_but_for(rival.cpus, filled, cpu_nodes[tried], excess) {
+          best is some(placement) and placement.score.total.units <= @total_of(request.guest, rival)
+        }
+      }
     }
 
     if filled[partial] <= excess { continue }
@@ -47,7 +75,19 @@ fn Host.place_on(self, request: Request, cpu_nodes: [Size]) -> Placement? {
     cpus[partial] -= Int(excess)
     layout = Layout { memory: @spread_memory(request, cpus), cpus }
     score = @score_for(request.guest, layout)
-    if best is some(rival) and rival.score.total <= score.total { continue }
+    prove @fills_all_but(layout, partial)
+    prove every rival: Layout {
+      if @fits(request.guest, request.allowance, rival)
+          and is_filled_but_for(rival.cpus, filled, partial, excess) {
+        score.total.units <= @total_of(request.guest, rival)
+      }
+    } by {
+      prove rival.cpus == layout.cpus
+      prove @cost_of(layout) <= @cost_of(rival)
+      means_keep_order(request.guest, @cost_of(layout), @cost_of(rival))
+    }
+
+    if best is some(other) and other.score.total <= score.total { continue }
     overcommit = @overcommit(layout.memory)
     best = Placement { cpu_nodes: copy cpu_nodes, layout, overcommit, score }
   }

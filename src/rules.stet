@@ -164,6 +164,44 @@ pub spec fn Host.fits(self, guest: Guest, allowance: Int, layout: Layout) -> Boo
   @stays_within(layout, allowance) and layout.holds(guest)
 }
 
+// A layout that a ranking could offer. It takes all the free cores of all but one of its nodes.
+pub spec fn Host.is_candidate(self, guest: Guest, allowance: Int, layout: Layout) -> Bool {
+  @fits(guest, allowance, layout) and any node in 0..@nodes.size { @fills_all_but(layout, node) }
+}
+
+spec fn Host.fills_all_but(self, layout: Layout, partial: Int) -> Bool {
+  @is_shaped_for(layout) and every node, cpus in layout.cpus {
+    if node == partial { cpus > 0 } else { cpus == 0 or cpus == @nodes[node].free_cores }
+  }
+}
+
+// The nodes that have any CPUs, lowest first.
+pub spec fn Layout.cpu_nodes(self) -> [Size] {
+  opaque
+
+  claim result.strictly_sorted((a, b) => a < b)
+  claim every node in result { node < @cpus.size }
+  claim every node, cpus in @cpus { result.has(node) == (cpus > 0) }
+
+  range_list(0, @cpus.size).filter(node => @cpus[node] > 0).map(node => Size(node))
+}
+
+// The placement is a candidate, and no candidate on the same nodes scores less.
+pub spec fn Host.is_best_on_its_nodes(
+  self,
+  guest: Guest,
+  allowance: Int,
+  placement: Placement,
+) -> Bool {
+  opaque
+
+  @is_candidate(guest, allowance, placement.layout) and every rival: Layout {
+    if @is_candidate(guest, allowance, rival) and rival.cpu_nodes() == placement.cpu_nodes {
+      placement.score.total.units <= @total_of(guest, rival)
+    }
+  }
+}
+
 // Each placement is ahead of all the later ones, and no two run their CPUs on the same nodes.
 pub spec fn is_in_rank_order(placements: [Placement]) -> Bool {
   every at, later in placements {

@@ -18,6 +18,10 @@ data Lead { branch: Branch, bound: Points }
 fn Host.search(self, request: Request, options: Options) -> (List<Placement>, Bool) {
   proved require has_room(@nodes, request.guest, request.allowance)
   claim every placement in result.0 { @satisfies(request, placement) }
+  claim every placement in result.0 {
+    @is_best_on_its_nodes(request.guest, request.allowance, placement)
+  }
+
   claim is_in_rank_order(result.0) and result.0.size <= options.count
   claim before Host.place_on { may_take_a_step(options) }
   claim if result.1 { has_used_its_steps(options) }
