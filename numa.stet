@@ -13,7 +13,9 @@ part src/bound
 part src/twins
 part src/rejection
 part src/rules
+part proofs/sums
 part proofs/placement
+part proofs/bound
 
 pub type Positive = Int where it >= 1
 

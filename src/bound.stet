@@ -13,28 +13,49 @@ data Source { node: Size, price: CpuPrice }
 fn Host.sources(self) -> List<List<Source>> {
   claim @are_sources(result)
 
-  List.filled_by(@nodes.size, to => {
-    var sources = List<Source>()
-    for from, node in @nodes {
-      price = @distances[from][to] * millionths + @load_costs[from]
-      if node.free_cores > 0 { sources.push(Source { node: from, price }) }
+  List.filled_by(@nodes.size, to => @sources_for(to))
+}
+
+fn Host.sources_for(self, to: Size) -> List<Source> {
+  proved require to < @nodes.size
+  claim @are_sources_for(to, result)
+
+  var sources = List<Source>()
+  for from, node in @nodes {
+    invariant every source in sources {
+      source.node < from and source.price == @cpu_price(source.node, to)
     }
 
-    sources.sort_by_int(source => source.price)
-    sources
-  })
+    invariant every lower in 0..from {
+      @nodes[lower].free_cores == 0 or any source in sources { source.node == lower }
+    }
+
+    invariant sources.all_distinct(source => source.node)
+
+    price = @distances[from][to] * millionths + @load_costs[from]
+    if node.free_cores > 0 { sources.push(Source { node: from, price }) }
+  }
+
+  sources.sort_by_int(source => source.price)
+  sources
 }
 
 fn Host.bound(self, request: Request, sources: [List<Source>], branch: Branch) -> Points {
   proved require has_room(@nodes, request.guest, request.allowance)
   proved require @are_sources(sources) and @is_branch(request.guest, branch)
+  proved require branch.cpu_nodes.size > 0
+  claim @is_bound_for(request, branch, result)
 
   // Each of the branch's nodes has one CPU for certain, and may take more. So may any higher node.
   var spare = List<Cores>.filled_by(@nodes.size, node => {
     if node >= branch.next_node() { @nodes[node].free_cores } else { 0 }
   })
 
-  for node in branch.cpu_nodes { spare[node] = @nodes[node].free_cores - 1 }
+  for at, node in branch.cpu_nodes {
+    invariant @is_spare(branch.cpu_nodes[..at], branch.next_node(), spare)
+
+    spare[node] = @nodes[node].free_cores - 1
+  }
 
   prices = List.filled_by(@nodes.size, node => {
     @lowest_price(request.guest, node, sources[node], branch, spare)
@@ -44,8 +65,22 @@ fn Host.bound(self, request: Request, sources: [List<Source>], branch: Branch) -
   var cost: i128 = 0
   for node, share in memory {
     invariant 0 <= cost <= memory[..node].sum() * max_price
+    invariant cost == range_list(0, node).sum(at => memory[at] * prices[at])
 
     cost += i128(share) * prices[node]
+  }
+
+  prove every layout: Layout {
+    if @is_in_branch(request, branch, layout) {
+      cost / (request.guest.cpus * request.guest.memory) <= @total_of(request.guest, layout)
+    }
+  } by {
+    prove every node, price in prices { price <= @price(node, layout.cpus) } by {
+      greedy_price_is_lowest(self, request, node, sources[node], branch, spare, layout)
+    }
+
+    layout_costs_at_least(self, request, prices, memory, layout)
+    means_keep_order(request.guest, cost, @cost_of(layout))
   }
 
   request.guest.mean(cost)
@@ -61,10 +96,13 @@ fn Host.lowest_price(
 ) -> Price {
   proved require to < @nodes.size and spare.size == @nodes.size and @is_branch(guest, branch)
   proved require every source in sources { source.node < @nodes.size }
+  claim result == @greedy_price(guest, to, sources, branch, spare)
 
   var price = memory_surcharge(@load_costs[to]), left: Int = guest.cpus
   for at, from in branch.cpu_nodes {
     invariant left == guest.cpus - at and 0 <= price <= at * max_cpu_price + millionths
+    invariant price
+      == surcharge(@load_costs[to]) + branch.cpu_nodes[..at].sum(node => @cpu_price(node, to))
 
     price += @distances[from][to] * millionths + @load_costs[from]
     left -= 1
@@ -73,7 +111,9 @@ fn Host.lowest_price(
   // All but one of the branch's nodes will be filled, which leaves only so many for higher nodes.
   var left_for_higher = guest.cpus - (branch.cores - branch.largest + 1)
   next_node = branch.next_node()
-  for source in sources {
+  for at, source in sources {
+    invariant price + greedy_cost(sources[at..], spare, next_node, left, left_for_higher)
+      == @greedy_price(guest, to, sources, branch, spare)
     invariant left >= 0 and left_for_higher >= 0
     invariant 0 <= price <= (guest.cpus - left) * max_cpu_price + millionths
 

@@ -294,20 +294,36 @@ spec fn Host.is_memory_for(self, request: Request, memory: [Memory]) -> Bool {
 // The nodes are in rising order, and each has a free core.
 spec fn Host.is_node_set(self, cpu_nodes: [Size]) -> Bool {
   (every node in cpu_nodes { node < @nodes.size and @nodes[node].free_cores > 0 })
-    and every at in 1..cpu_nodes.size { cpu_nodes[at - 1] < cpu_nodes[at] }
+    and cpu_nodes.strictly_sorted((a, b) => a < b)
 }
 
 spec fn Host.is_branch(self, guest: Guest, branch: Branch) -> Bool {
   @is_node_set(branch.cpu_nodes)
+    and branch.cores == branch.cpu_nodes.sum(node => @cores_of(node))
+    and (every node in branch.cpu_nodes { @nodes[node].free_cores <= branch.largest })
     and (branch.largest > 0 or branch.cpu_nodes.size == 0)
     and 0 <= branch.cores - branch.largest < guest.cpus
     and branch.cpu_nodes.size <= branch.cores - branch.largest + 1
 }
 
-spec fn Host.are_sources(self, sources: [List<Source>]) -> Bool {
-  sources.size == @nodes.size and every row in sources {
-    every source in row { source.node < @nodes.size }
+spec fn Host.cores_of(self, node: Int) -> Int { @nodes.get(node)?.free_cores else 0 }
+
+// The layout is a candidate, and its lowest nodes are the branch's.
+spec fn Host.is_in_branch(self, request: Request, branch: Branch, layout: Layout) -> Bool {
+  @is_candidate(request.guest, request.allowance, layout)
+    and branch.cpu_nodes.is_prefix_of(layout.cpu_nodes())
+}
+
+spec fn Host.is_bound_for(self, request: Request, branch: Branch, bound: Points) -> Bool {
+  opaque
+
+  every layout: Layout {
+    if @is_in_branch(request, branch, layout) { bound.units <= @total_of(request.guest, layout) }
   }
+}
+
+spec fn Host.are_sources(self, sources: [List<Source>]) -> Bool {
+  sources.size == @nodes.size and every to, row in sources { @are_sources_for(to, row) }
 }
 
 spec fn Branch.extends(self, parent: Branch) -> Bool {
