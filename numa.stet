@@ -16,6 +16,7 @@ part src/rules
 part proofs/sums
 part proofs/placement
 part proofs/bound
+part proofs/twins
 
 pub type Positive = Int where it >= 1
 

@@ -71,7 +71,7 @@ fn Host.leads(
   parent: Branch,
 ) -> List<Lead> {
   proved require has_room(@nodes, request.guest, request.allowance)
-  proved require @are_sources(sources) and lowest_twins.size == @nodes.size
+  proved require @are_sources(sources) and @are_twins_of_each(lowest_twins)
   proved require @is_branch(request.guest, parent)
   claim every lead in result {
     @is_branch(request.guest, lead.branch) and lead.branch.extends(parent)

@@ -8,12 +8,16 @@ part of numa
 
 // Returns the lowest twin of each node, which may be the node itself.
 fn Host.lowest_twins(self) -> List<Size> {
-  claim result.size == @nodes.size
+  claim @are_twins_of_each(result)
 
   var lowest = List<Size>()
   for node in 0..@nodes.size {
+    invariant lowest.size == node and every other, twin in lowest { @are_alike(twin, other) }
+
     var twin = node
     for lower in 0..node {
+      invariant twin == node
+
       if lowest[lower] == lower and @are_twins(lower, node) {
         twin = lower
         break
@@ -29,6 +33,7 @@ fn Host.lowest_twins(self) -> List<Size> {
 // Whether the host would look the same to a guest if these two nodes swapped numbers.
 fn Host.are_twins(self, a: Size, b: Size) -> Bool {
   proved require a < @nodes.size and b < @nodes.size
+  claim result == @are_alike(a, b)
 
   if @nodes[a].free_cores != @nodes[b].free_cores { return false }
   if @nodes[a].free_memory != @nodes[b].free_memory { return false }
@@ -47,10 +52,17 @@ fn Host.are_twins(self, a: Size, b: Size) -> Bool {
 // placement in the branch is outranked by at least that many others.
 fn Branch.winning_swaps(self, lowest_twins: [Size]) -> i128 {
   proved require every node in @cpu_nodes { node < lowest_twins.size }
+  claim result == swaps_of_first(@cpu_nodes, lowest_twins, @cpu_nodes.size).size
 
   var swaps: i128 = 0
-  for node in @cpu_nodes {
+  for at, node in @cpu_nodes {
+    invariant swaps == swaps_of_first(@cpu_nodes, lowest_twins, at).size
+
     for lower in lowest_twins[node]..node {
+      invariant swaps
+        == swaps_of_first(@cpu_nodes, lowest_twins, at).size
+          + swaps_of(node, @cpu_nodes, lowest_twins, lower).size
+
       if lowest_twins[lower] == lowest_twins[node] and not @cpu_nodes.has(lower) { swaps += 1 }
     }
   }
