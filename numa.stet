@@ -17,6 +17,7 @@ part proofs/sums
 part proofs/placement
 part proofs/bound
 part proofs/twins
+part proofs/search
 
 pub type Positive = Int where it >= 1
 
@@ -41,6 +42,7 @@ pub fn Host.place(self, guest: Guest, options: Options = Options {}) -> Ranking 
   claim is_in_rank_order(result.placements) and result.placements.size <= options.count
   claim result.placements.is_empty() == not has_room(@nodes, guest, 0)
   claim every placement in result.placements { @is_best_on_its_nodes(guest, 0, placement) }
+  claim result.is_cut_short or @leaves_nothing_out(guest, 0, options.count, result.placements)
   claim @explains(guest, 0, result.placements, result.rejections)
   claim before Host.place_on { may_take_a_step(options) }
   claim if result.is_cut_short { has_used_its_steps(options) }
@@ -66,6 +68,8 @@ pub restricted fn Host.place_overcommitted(
   claim is_in_rank_order(result.placements) and result.placements.size <= options.count
   claim result.placements.is_empty() == not has_room(@nodes, guest, allowance)
   claim every placement in result.placements { @is_best_on_its_nodes(guest, allowance, placement) }
+  claim result.is_cut_short
+    or @leaves_nothing_out(guest, allowance, options.count, result.placements)
   claim @explains(guest, allowance, result.placements, result.rejections)
   claim before Host.place_on { may_take_a_step(options) }
   claim if result.is_cut_short { has_used_its_steps(options) }
@@ -84,11 +88,17 @@ fn Host.rank(self, request: Request, options: Options) -> Ranking {
     @is_best_on_its_nodes(request.guest, request.allowance, placement)
   }
 
+  claim result.is_cut_short
+    or @leaves_nothing_out(request.guest, request.allowance, options.count, result.placements)
   claim @explains(request.guest, request.allowance, result.placements, result.rejections)
   claim before Host.place_on { may_take_a_step(options) }
   claim if result.is_cut_short { has_used_its_steps(options) }
 
   if shortfall(@nodes, request) is some(lacking) {
+    prove every layout: Layout { not @fits(request.guest, request.allowance, layout) } by {
+      fitting_needs_room(self, request, layout)
+    }
+
     reason = Reason.host_too_small(lacking)
     rejections = List.filled_by(@nodes.size, node => Rejection { node, reason })
     return Ranking { placements: [], rejections, is_cut_short: false }

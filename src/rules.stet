@@ -217,6 +217,39 @@ pub spec fn Placement.is_ahead_of(self, total: Int, cpu_nodes: [Size]) -> Bool {
   @score.total.units < total or (@score.total.units == total and @cpu_nodes < cpu_nodes)
 }
 
+pub spec fn are_ahead_of(placements: [Placement], total: Int, cpu_nodes: [Size]) -> Bool {
+  every placement in placements { placement.is_ahead_of(total, cpu_nodes) }
+}
+
+// The ranking has a placement that's as good on these same nodes, or it's full of better ones.
+pub spec fn accounts_for(
+  placements: [Placement],
+  count: Int,
+  total: Int,
+  cpu_nodes: [Size],
+) -> Bool {
+  (any placement in placements {
+    placement.cpu_nodes == cpu_nodes and placement.score.total.units <= total
+  }) or (placements.size == count and are_ahead_of(placements, total, cpu_nodes))
+}
+
+// No candidate that belongs among the best `count` is missing.
+pub spec fn Host.leaves_nothing_out(
+  self,
+  guest: Guest,
+  allowance: Int,
+  count: Int,
+  placements: [Placement],
+) -> Bool {
+  opaque
+
+  every layout: Layout {
+    if @is_candidate(guest, allowance, layout) {
+      accounts_for(placements, count, @total_of(guest, layout), layout.cpu_nodes())
+    }
+  }
+}
+
 // A step is a call of `place_on`, which tries one set of nodes.
 spec fn has_used_its_steps(options: Options) -> Bool {
   options.max_steps is some(limit) and Host.place_on.calls.size >= limit

@@ -23,6 +23,7 @@ fn Host.search(self, request: Request, options: Options) -> (List<Placement>, Bo
   }
 
   claim is_in_rank_order(result.0) and result.0.size <= options.count
+  claim result.1 or @leaves_nothing_out(request.guest, request.allowance, options.count, result.0)
   claim before Host.place_on { may_take_a_step(options) }
   claim if result.1 { has_used_its_steps(options) }
 
@@ -30,11 +31,20 @@ fn Host.search(self, request: Request, options: Options) -> (List<Placement>, Bo
   lowest_twins = @lowest_twins()
   var best = List<Placement>(), pending: List<Lead> = [Lead { branch: Branch {}, bound: 0 }]
   var steps_left = options.max_steps
+  prove every layout: Layout {
+    if @is_shaped_for(layout) { @total_of(request.guest, layout) >= 0 }
+  } by {
+    total_is_not_negative(self, request.guest, layout)
+  }
+
+  prove @is_bound_for(request, pending[0].branch, pending[0].bound)
   while pending.pop() is some(lead) {
     invariant every other in pending { @is_branch(request.guest, other.branch) }
     invariant are_disjoint(pending)
       and every placement in best { not leads_to(pending, placement.cpu_nodes) }
-    invariant is_in_rank_order(best)
+    invariant is_in_rank_order(best) and best.size <= options.count
+    invariant every other in pending { @is_bound_for(request, other.branch, other.bound) }
+    invariant @covers(request, options.count, lowest_twins, best, pending)
     invariant (steps_left is none) == (options.max_steps is none)
     invariant if options.max_steps is some(limit) {
       steps_left == max(limit - Host.place_on.calls.size, 0)
@@ -45,6 +55,17 @@ fn Host.search(self, request: Request, options: Options) -> (List<Placement>, Bo
     // A branch's own nodes come before any longer list in it, so this settles ties too.
     if best.get(options.count - 1) is some(last)
         and last.outranks(lead.bound, lead.branch.cpu_nodes) {
+      prove best.size == options.count
+        and are_ahead_of(best, lead.bound.units, lead.branch.cpu_nodes)
+      prove every layout: Layout {
+        if @is_in_branch(request, lead.branch, layout) {
+          are_ahead_of(best, @total_of(request.guest, layout), layout.cpu_nodes())
+        }
+      } by {
+        prove lead.bound.units <= @total_of(request.guest, layout)
+        prove lead.branch.cpu_nodes <= layout.cpu_nodes()
+      }
+
       continue
     }
 
@@ -52,10 +73,41 @@ fn Host.search(self, request: Request, options: Options) -> (List<Placement>, Bo
     if steps_left is some(steps) and steps > 0 { steps_left = steps - 1 }
 
     if @place_on(request, lead.branch.cpu_nodes) is some(placement) {
+      spec before = best
+      spec added = placement
       keep_best(edit best, placement, options.count)
+      prove every layout: Layout {
+        if @is_candidate(request.guest, request.allowance, layout)
+            and (layout.cpu_nodes() == lead.branch.cpu_nodes
+              or accounts_for(
+                before,
+                options.count,
+                @total_of(request.guest, layout),
+                layout.cpu_nodes(),
+              )) {
+          accounts_for(best, options.count, @total_of(request.guest, layout), layout.cpu_nodes())
+        }
+      } by {
+        stays_accounted_for(
+          best,
+          before,
+          added,
+          options.count,
+          @total_of(request.guest, layout),
+          layout.cpu_nodes(),
+        )
+      }
     }
 
     pending.append(@leads(request, options.count, sources, lowest_twins, lead.branch))
+  }
+
+  prove every layout: Layout {
+    if @is_candidate(request.guest, request.allowance, layout) {
+      accounts_for(best, options.count, @total_of(request.guest, layout), layout.cpu_nodes())
+    }
+  } by {
+    skipped_twins_are_accounted_for(self, request, options.count, lowest_twins, best, layout)
   }
 
   (best, false)
@@ -78,6 +130,13 @@ fn Host.leads(
   }
 
   claim result.all_distinct(lead => lead.branch.next_node())
+  claim every lead in result { @is_bound_for(request, lead.branch, lead.bound) }
+  claim every layout: Layout {
+    if @is_in_branch(request, parent, layout) and layout.cpu_nodes() != parent.cpu_nodes {
+      leads_to(result, layout.cpu_nodes())
+        or has_many_swaps(layout.cpu_nodes(), lowest_twins, count)
+    }
+  }
 
   branches = @extensions(request.guest, parent)
   var leads = List<Lead>()
@@ -91,12 +150,32 @@ fn Host.leads(
     }
 
     invariant leads.all_distinct(lead => lead.branch.next_node())
+    invariant every lead in leads { @is_bound_for(request, lead.branch, lead.bound) }
+    invariant every done in branches[..at] {
+      swaps_of_first(done.cpu_nodes, lowest_twins, done.cpu_nodes.size).size >= count
+        or any lead in leads { lead.branch == done }
+    }
 
     if branch.winning_swaps(lowest_twins) >= count { continue }
     leads.push(Lead { bound: @bound(request, sources, branch), branch })
   }
 
   leads.sort_with((a, b) => a.bound > b.bound)
+  prove every layout: Layout {
+    if @is_in_branch(request, parent, layout) and layout.cpu_nodes() != parent.cpu_nodes {
+      leads_to(leads, layout.cpu_nodes()) or has_many_swaps(layout.cpu_nodes(), lowest_twins, count)
+    }
+  } by {
+    next_node_extends(self, request, parent, layout)
+    node = layout.cpu_nodes()[parent.cpu_nodes.size]
+    if branches.first_where(branch => branch.next_node() == node + 1) is some(branch) {
+      prove branch.cpu_nodes.is_prefix_of(layout.cpu_nodes())
+      if swaps_of_first(branch.cpu_nodes, lowest_twins, branch.cpu_nodes.size).size >= count {
+        branch_has_many_swaps(branch.cpu_nodes, layout.cpu_nodes(), lowest_twins, count)
+      }
+    }
+  }
+
   leads
 }
 
@@ -105,10 +184,22 @@ fn Host.extensions(self, guest: Guest, branch: Branch) -> List<Branch> {
   proved require @is_branch(guest, branch)
   claim every longer in result { @is_branch(guest, longer) and longer.extends(branch) }
   claim result.strictly_sorted((a, b) => a.next_node() > b.next_node())
+  claim every node in 0..@nodes.size {
+    if @can_extend(guest, branch, node) {
+      any longer in result { longer.next_node() == node + 1 }
+    }
+  }
 
   var extensions = List<Branch>(), later_cores: i128 = 0
   for node in reverse branch.next_node()..@nodes.size {
     invariant every longer in extensions { longer.next_node() > node }
+    invariant later_cores == @nodes[node..].sum(it => it.free_cores)
+    invariant every done in node..@nodes.size {
+      if @can_extend(guest, branch, done) {
+        any longer in extensions { longer.next_node() == done + 1 }
+      }
+    }
+
     invariant extensions.strictly_sorted((a, b) => a.next_node() > b.next_node())
 
     free = @nodes[node].free_cores
@@ -128,10 +219,11 @@ fn Host.extensions(self, guest: Guest, branch: Branch) -> List<Branch> {
 
 // Adds a placement to a ranking, and drops the last one if there are then too many.
 fn keep_best(edit best: List<Placement>, take placement: Placement, count: Positive) {
-  proved require is_in_rank_order(best)
+  proved require is_in_rank_order(best) and best.size <= count
   proved require every kept in best { kept.cpu_nodes != placement.cpu_nodes }
   claim is_in_rank_order(best) and 1 <= best.size <= count
   claim every kept in best { kept == old placement or (old best).has(kept) }
+  claim is_best_of(best, old best, placement, count)
 
   at = best.partition_point(other => other.outranks(placement.score.total, placement.cpu_nodes))
   best.insert(at, placement)

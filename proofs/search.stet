@@ -1,0 +1,194 @@
+// Why a search that runs to its end leaves out nothing that belongs in the ranking.
+//
+// At each step, every candidate is accounted for by the ranking so far, or is in a branch that's
+// still pending, or has so many winning swaps that it was skipped.
+
+part of numa
+
+spec fn Host.covers(
+  self,
+  request: Request,
+  count: Int,
+  twins: [Size],
+  best: [Placement],
+  pending: [Lead],
+) -> Bool {
+  every layout: Layout {
+    if @is_candidate(request.guest, request.allowance, layout) {
+      accounts_for(best, count, @total_of(request.guest, layout), layout.cpu_nodes())
+        or leads_to(pending, layout.cpu_nodes())
+        or has_many_swaps(layout.cpu_nodes(), twins, count)
+    }
+  }
+}
+
+// The lowest few of these nodes have at least `count` winning swaps.
+spec fn has_many_swaps(cpu_nodes: [Size], twins: [Size], count: Int) -> Bool {
+  opaque
+
+  any end in 0..=cpu_nodes.size { swaps_of_first(cpu_nodes[..end], twins, end).size >= count }
+}
+
+proof fn branch_has_many_swaps(lowest: [Size], cpu_nodes: [Size], twins: [Size], count: Int) {
+  require lowest.is_prefix_of(cpu_nodes)
+    and swaps_of_first(lowest, twins, lowest.size).size >= count
+  claim has_many_swaps(cpu_nodes, twins, count)
+
+  prove swaps_of_first(cpu_nodes[..lowest.size], twins, lowest.size).size >= count
+}
+
+spec fn Host.can_extend(self, guest: Guest, branch: Branch, node: Int) -> Bool {
+  branch.next_node() <= node < @nodes.size
+    and @nodes[node].free_cores > 0
+    and branch.cores + @nodes[node].free_cores - max(branch.largest, @nodes[node].free_cores)
+      < guest.cpus
+    and guest.cpus <= branch.cores + @nodes[node..].sum(it => it.free_cores)
+}
+
+proof fn next_node_extends(host: Host, request: Request, branch: Branch, layout: Layout) {
+  require host.is_branch(request.guest, branch) and host.is_in_branch(request, branch, layout)
+  require branch.cpu_nodes.size < layout.cpu_nodes().size
+  claim host.can_extend(request.guest, branch, layout.cpu_nodes()[branch.cpu_nodes.size])
+
+  node = layout.cpu_nodes()[branch.cpu_nodes.size]
+  longer = branch.cpu_nodes + [node]
+  prove layout.cpu_nodes().has(node) and longer.is_prefix_of(layout.cpu_nodes())
+  branch_shares(host, request, longer, max(branch.largest, host.nodes[node].free_cores), layout)
+  prove longer.sum(it => host.cores_of(it)) == branch.cores + host.nodes[node].free_cores
+  prove layout.cpus.sum() == layout.cpus[..node + 1].sum() + layout.cpus[node + 1..].sum()
+  prove layout.cpus[node + 1..].sum() <= host.nodes[node + 1..].sum(it => it.free_cores)
+}
+
+proof fn total_is_not_negative(host: Host, guest: Guest, layout: Layout) {
+  require host.is_shaped_for(layout)
+  claim host.total_of(guest, layout) >= 0
+
+  prove every to in 0..host.nodes.size { host.price(to, layout.cpus) >= 0 }
+  prove host.cost_of(layout) >= 0
+}
+
+// `after` is the best `count` of `before` and one more.
+spec fn is_best_of(after: [Placement], before: [Placement], added: Placement, count: Int) -> Bool {
+  after.size == min(before.size + 1, count)
+    and (every offered in before + [added] {
+      after.has(offered)
+        or (after.size == count
+          and are_ahead_of(after, offered.score.total.units, offered.cpu_nodes))
+    })
+    and every at, was in before {
+      at < after.size
+        and (after[at] == was or after[at].is_ahead_of(was.score.total.units, was.cpu_nodes))
+    }
+}
+
+proof fn stays_accounted_for(
+  after: [Placement],
+  before: [Placement],
+  added: Placement,
+  count: Int,
+  total: Int,
+  cpu_nodes: [Size],
+) {
+  require is_best_of(after, before, added, count)
+  claim if accounts_for(before, count, total, cpu_nodes) {
+    accounts_for(after, count, total, cpu_nodes)
+  }
+
+  claim if added.cpu_nodes == cpu_nodes and added.score.total.units <= total {
+    accounts_for(after, count, total, cpu_nodes)
+  }
+}
+
+// Each winning swap of a skipped candidate gives another that's ahead of it. By induction those are
+// accounted for, so either they fill the ranking or it's full of better ones.
+proof fn skipped_twins_are_accounted_for(
+  host: Host,
+  request: Request,
+  count: Int,
+  twins: [Size],
+  best: [Placement],
+  layout: Layout,
+) {
+  spec total = host.total_of(request.guest, layout)
+
+  require host.are_twins_of_each(twins) and host.covers(request, count, twins, best, [])
+  require best.size <= count and host.is_candidate(request.guest, request.allowance, layout)
+
+  claim accounts_for(best, count, total, layout.cpu_nodes())
+
+  decreases node_sum(layout.cpus)
+
+  cpu_nodes = layout.cpu_nodes()
+  if accounts_for(best, count, total, cpu_nodes) { return }
+  prove has_many_swaps(cpu_nodes, twins, count)
+  if range_list(0, cpu_nodes.size + 1).first_where(
+    end => 0 <= end <= cpu_nodes.size and swaps_of_first(cpu_nodes[..end], twins, end).size >= count
+  ) is some(end) {
+    swaps = swaps_of_first(cpu_nodes[..end], twins, end)
+    ahead = best.filter(placement => placement.is_ahead_of(total, cpu_nodes))
+    made = ahead.map(placement => swap_between(layout.cpus, placement.cpu_nodes))
+    prove every swap in swaps { made.has(swap) } by {
+      swap_wins_the_tie(host, request, twins, cpu_nodes[..end], layout, swap)
+      swapped = layout.swapped(swap.lower, swap.node)
+      swap_lowers_node_sum(layout.cpus, swap)
+      skipped_twins_are_accounted_for(host, request, count, twins, best, swapped)
+      swap_is_recognized(layout, swap)
+      prove any placement in ahead { placement.cpu_nodes == swapped.cpu_nodes() }
+    }
+
+    pigeonhole(swaps, swap => swap, made)
+    prove ahead.size == best.size
+  }
+}
+
+// The node that the CPUs leave on the way to `cpu_nodes`, and the one that they move to.
+spec fn swap_between(cpus: [Cores], cpu_nodes: [Size]) -> Swap {
+  nodes = range_list(0, cpus.size)
+  Swap {
+    node: nodes.first_where(node => cpus[node] > 0 and not cpu_nodes.has(node)) else 0,
+    lower: nodes.first_where(node => cpus[node] == 0 and cpu_nodes.has(node)) else 0,
+  }
+}
+
+proof fn swap_is_recognized(layout: Layout, swap: Swap) {
+  require layout.cpus.size == layout.memory.size and 0 <= swap.lower < swap.node < layout.cpus.size
+  require layout.cpus[swap.node] > 0 and layout.cpus[swap.lower] == 0
+  claim swap_between(layout.cpus, layout.swapped(swap.lower, swap.node).cpu_nodes()) == swap
+
+  swapped = layout.swapped(swap.lower, swap.node)
+  prove every node, cpus in layout.cpus {
+    (cpus > 0 and not swapped.cpu_nodes().has(node)) == (node == swap.node)
+      and (cpus == 0 and swapped.cpu_nodes().has(node)) == (node == swap.lower)
+  }
+
+  prove range_list(0, layout.cpus.size)[swap.node] == swap.node
+    and range_list(0, layout.cpus.size)[swap.lower] == swap.lower
+}
+
+// The node numbers of all the CPUs, added up.
+spec fn node_sum(cpus: [Cores]) -> Int {
+  claim result >= 0
+
+  range_list(0, cpus.size).sum(node => node * cpus[node])
+}
+
+proof fn swap_lowers_node_sum(cpus: [Cores], swap: Swap) {
+  require 0 <= swap.lower < swap.node < cpus.size and cpus[swap.node] > 0 and cpus[swap.lower] == 0
+  claim node_sum(cpus.swapped(swap.lower, swap.node)) < node_sum(cpus)
+
+  nodes = range_list(0, cpus.size)
+  swapped = cpus.swapped(swap.lower, swap.node)
+  sums_differ_at_two(
+    nodes.map(node => node * cpus[node]),
+    nodes.map(node => node * swapped[node]),
+    swap.lower,
+    swap.node,
+  )
+  prove swap.lower * cpus[swap.node] < swap.node * cpus[swap.node]
+}
+
+proof fn fitting_needs_room(host: Host, request: Request, layout: Layout) {
+  claim if host.fits(request.guest, request.allowance, layout) {
+    has_room(host.nodes, request.guest, request.allowance)
+  }
+}
