@@ -18,6 +18,7 @@ part proofs/placement
 part proofs/bound
 part proofs/twins
 part proofs/search
+part proofs/best
 
 pub type Positive = Int where it >= 1
 
@@ -43,6 +44,7 @@ pub fn Host.place(self, guest: Guest, options: Options = Options {}) -> Ranking 
   claim result.placements.is_empty() == not has_room(@nodes, guest, 0)
   claim every placement in result.placements { @is_best_on_its_nodes(guest, 0, placement) }
   claim result.is_cut_short or @leaves_nothing_out(guest, 0, options.count, result.placements)
+  claim result.is_cut_short or @starts_with_the_best(guest, 0, result.placements)
   claim @explains(guest, 0, result.placements, result.rejections)
   claim before Host.place_on { may_take_a_step(options) }
   claim if result.is_cut_short { has_used_its_steps(options) }
@@ -70,6 +72,7 @@ pub restricted fn Host.place_overcommitted(
   claim every placement in result.placements { @is_best_on_its_nodes(guest, allowance, placement) }
   claim result.is_cut_short
     or @leaves_nothing_out(guest, allowance, options.count, result.placements)
+  claim result.is_cut_short or @starts_with_the_best(guest, allowance, result.placements)
   claim @explains(guest, allowance, result.placements, result.rejections)
   claim before Host.place_on { may_take_a_step(options) }
   claim if result.is_cut_short { has_used_its_steps(options) }
@@ -90,6 +93,8 @@ fn Host.rank(self, request: Request, options: Options) -> Ranking {
 
   claim result.is_cut_short
     or @leaves_nothing_out(request.guest, request.allowance, options.count, result.placements)
+  claim result.is_cut_short
+    or @starts_with_the_best(request.guest, request.allowance, result.placements)
   claim @explains(request.guest, request.allowance, result.placements, result.rejections)
   claim before Host.place_on { may_take_a_step(options) }
   claim if result.is_cut_short { has_used_its_steps(options) }
@@ -105,8 +110,16 @@ fn Host.rank(self, request: Request, options: Options) -> Ranking {
   }
 
   (placements, is_cut_short) = @search(request, options)
-  if placements.is_empty() {
-    panic("the search finds a placement on any host that has room")
+  prove if not is_cut_short { placements.size > 0 } by {
+    room_gives_a_placement(self, request, options.count, placements)
+  }
+
+  prove every layout: Layout {
+    if not is_cut_short and @fits(request.guest, request.allowance, layout) {
+      placements[0].score.total.units <= @total_of(request.guest, layout)
+    }
+  } by {
+    first_is_best(self, request, options.count, placements, layout)
   }
 
   Ranking { rejections: @rejections(request, placements), placements, is_cut_short }

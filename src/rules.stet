@@ -250,6 +250,20 @@ pub spec fn Host.leaves_nothing_out(
   }
 }
 
+// No layout that fits, whether or not it's a candidate, scores less than the first placement.
+pub spec fn Host.starts_with_the_best(
+  self,
+  guest: Guest,
+  allowance: Int,
+  placements: [Placement],
+) -> Bool {
+  every layout: Layout {
+    if @fits(guest, allowance, layout) {
+      placements.size > 0 and placements[0].score.total.units <= @total_of(guest, layout)
+    }
+  }
+}
+
 // A step is a call of `place_on`, which tries one set of nodes.
 spec fn has_used_its_steps(options: Options) -> Bool {
   options.max_steps is some(limit) and Host.place_on.calls.size >= limit
