@@ -46,6 +46,7 @@ pub fn Host.place(self, guest: Guest, options: Options = Options {}) -> Ranking 
   claim result.is_cut_short or @leaves_nothing_out(guest, 0, options.count, result.placements)
   claim result.is_cut_short or @starts_with_the_best(guest, 0, result.placements)
   claim @explains(guest, 0, result.placements, result.rejections)
+  claim result.is_cut_short or has_tried_all(result.rejections)
   claim before Host.place_on { may_take_a_step(options) }
   claim if result.is_cut_short { has_used_its_steps(options) }
 
@@ -74,6 +75,7 @@ pub restricted fn Host.place_overcommitted(
     or @leaves_nothing_out(guest, allowance, options.count, result.placements)
   claim result.is_cut_short or @starts_with_the_best(guest, allowance, result.placements)
   claim @explains(guest, allowance, result.placements, result.rejections)
+  claim result.is_cut_short or has_tried_all(result.rejections)
   claim before Host.place_on { may_take_a_step(options) }
   claim if result.is_cut_short { has_used_its_steps(options) }
 
@@ -96,6 +98,7 @@ fn Host.rank(self, request: Request, options: Options) -> Ranking {
   claim result.is_cut_short
     or @starts_with_the_best(request.guest, request.allowance, result.placements)
   claim @explains(request.guest, request.allowance, result.placements, result.rejections)
+  claim result.is_cut_short or has_tried_all(result.rejections)
   claim before Host.place_on { may_take_a_step(options) }
   claim if result.is_cut_short { has_used_its_steps(options) }
 
@@ -122,5 +125,10 @@ fn Host.rank(self, request: Request, options: Options) -> Ranking {
     first_is_best(self, request, options.count, placements, layout)
   }
 
-  Ranking { rejections: @rejections(request, placements), placements, is_cut_short }
+  rejections = @rejections(request, placements)
+  prove every rejection in rejections { is_cut_short or rejection.reason is not :not_tried } by {
+    unused_node_is_outranked(self, request, options.count, placements, rejection.node)
+  }
+
+  Ranking { placements, rejections, is_cut_short }
 }

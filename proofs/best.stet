@@ -188,3 +188,31 @@ proof fn room_gives_a_placement(
   prove cpus.sum() == request.guest.cpus and memory.sum() == request.guest.memory
   first_is_best(host, request, count, placements, layout)
 }
+
+// A node that could hold the whole guest is a candidate by itself, so a full search accounts for
+// it.
+proof fn unused_node_is_outranked(
+  host: Host,
+  request: Request,
+  count: Positive,
+  placements: [Placement],
+  node: Size,
+) {
+  spec alone = host.alone_on(node, request.guest)
+
+  require host.leaves_nothing_out(request.guest, request.allowance, count, placements)
+  require every placement in placements { host.satisfies(request, placement) }
+  require node < host.nodes.size and not is_used(node, placements)
+  require has_room([host.nodes[node]], request.guest, request.allowance)
+
+  claim are_ahead_of(placements, host.total_of(request.guest, alone), [node])
+
+  prove host.fills_all_but(alone, node) and host.fits(request.guest, request.allowance, alone)
+  prove alone.cpu_nodes().has(node) and every other in alone.cpu_nodes() { other == node }
+  prove alone.cpu_nodes().size == 1 by {
+    if alone.cpu_nodes().size > 1 { prove alone.cpu_nodes()[0] < alone.cpu_nodes()[1] }
+  }
+
+  prove alone.cpu_nodes() == [node]
+  prove accounts_for(placements, count, host.total_of(request.guest, alone), alone.cpu_nodes())
+}

@@ -61,11 +61,15 @@ fn shortfall(nodes: [Node], request: Request) -> Shortfall? {
 }
 
 fn Host.rejections(self, request: Request, placements: [Placement]) -> List<Rejection> {
+  proved require has_room(@nodes, request.guest, request.allowance)
   proved require every placement in placements { @is_shaped_for(placement.layout) }
   claim @explains(request.guest, request.allowance, placements, result)
 
   var rejections = List<Rejection>()
   for node in 0..@nodes.size {
+    invariant every rejection in rejections { rejection.node < node }
+    invariant rejections.strictly_sorted((a, b) => a.node < b.node)
+
     if placements.any(placement => placement.uses_node(node)) { continue }
     rejections.push(Rejection { node, reason: @reason_unused(request, placements, node) })
   }
@@ -74,7 +78,7 @@ fn Host.rejections(self, request: Request, placements: [Placement]) -> List<Reje
 }
 
 fn Host.reason_unused(self, request: Request, placements: [Placement], node: Size) -> Reason {
-  proved require node < @nodes.size
+  proved require has_room(@nodes, request.guest, request.allowance) and node < @nodes.size
   claim @is_true_of(node, request.guest, request.allowance, placements, result)
 
   if @nodes[node].free_cores == 0 and @nodes[node].room(request.allowance) == 0 { return :full }
@@ -83,6 +87,7 @@ fn Host.reason_unused(self, request: Request, placements: [Placement], node: Siz
   var alone = Layout { cpus: List.filled(@nodes.size, 0), memory: List.filled(@nodes.size, 0) }
   alone.cpus[node] = request.guest.cpus
   alone.memory[node] = request.guest.memory
+  prove alone == @alone_on(node, request.guest)
   score = @score_for(request.guest, alone)
   is_outranked = placements.all(placement => placement.outranks(score.total, [node]))
   if is_outranked { :outranked(score) } else { :not_tried }

@@ -278,7 +278,8 @@ pub spec fn has_room(nodes: [Node], guest: Guest, allowance: Int) -> Bool {
     and nodes.sum(node => room_of(node, allowance)) >= guest.memory
 }
 
-// Each node is either used by a placement or rejected, and each rejection's reason is true.
+// Each node is either used by a placement or rejected once, in order, for the one reason that's
+// true.
 pub spec fn Host.explains(
   self,
   guest: Guest,
@@ -289,6 +290,7 @@ pub spec fn Host.explains(
   (every node in 0..@nodes.size {
     is_used(node, placements) or any rejection in rejections { rejection.node == node }
   })
+    and rejections.strictly_sorted((a, b) => a.node < b.node)
     and every rejection in rejections {
       not is_used(rejection.node, placements)
         and @is_true_of(rejection.node, guest, allowance, placements, rejection.reason)
@@ -310,14 +312,35 @@ spec fn Host.is_true_of(
   reason: Reason,
 ) -> Bool {
   node = @nodes.get(number) else return false
-  match reason {
-    :host_too_small(lacking) => is_shortfall(@nodes, guest, allowance, lacking)
-    :full => node.free_cores == 0 and room_of(node, allowance) == 0
-    :too_small(lacking) => is_shortfall([node], guest, allowance, lacking)
-    :outranked(score) => has_room([node], guest, allowance)
-      and every placement in placements { placement.score.total <= score.total }
-    :not_tried => has_room([node], guest, allowance)
+  if not has_room(@nodes, guest, allowance) {
+    return reason is :host_too_small(lacking) and is_shortfall(@nodes, guest, allowance, lacking)
   }
+
+  is_full = node.free_cores == 0 and room_of(node, allowance) == 0
+  alone = @alone_on(number, guest)
+  is_outranked = are_ahead_of(placements, @total_of(guest, alone), [Size(number)])
+  match reason {
+    :host_too_small(_) => false
+    :full => is_full
+    :too_small(lacking) => not is_full and is_shortfall([node], guest, allowance, lacking)
+    :outranked(score) =>
+      has_room([node], guest, allowance) and is_outranked and @is_score_of(alone, score)
+    :not_tried => has_room([node], guest, allowance) and not is_outranked
+  }
+}
+
+// The layout that puts the whole guest on one node.
+spec fn Host.alone_on(self, node: Int, guest: Guest) -> Layout {
+  require 0 <= node < @nodes.size
+
+  Layout {
+    cpus: @nodes.map(_ => Cores(0)).with_item_at(node, guest.cpus),
+    memory: @nodes.map(_ => Memory(0)).with_item_at(node, guest.memory),
+  }
+}
+
+pub spec fn has_tried_all(rejections: [Rejection]) -> Bool {
+  every rejection in rejections { rejection.reason is not :not_tried }
 }
 
 spec fn is_shortfall(nodes: [Node], guest: Guest, allowance: Int, lacking: Shortfall) -> Bool {
