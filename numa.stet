@@ -49,6 +49,8 @@ pub fn Host.place(self, guest: Guest, options: Options = Options {}) -> Ranking 
   claim result.is_cut_short or has_tried_all(result.rejections)
   claim before Host.place_on { may_take_a_step(options) }
   claim if result.is_cut_short { has_used_its_steps(options) }
+  claim never panics
+  claim terminates
 
   @rank(Request { guest, allowance: 0 }, options)
 }
@@ -78,6 +80,8 @@ pub restricted fn Host.place_overcommitted(
   claim result.is_cut_short or has_tried_all(result.rejections)
   claim before Host.place_on { may_take_a_step(options) }
   claim if result.is_cut_short { has_used_its_steps(options) }
+  claim never panics
+  claim terminates
 
   @rank(Request { guest, allowance }, options)
 }

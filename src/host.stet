@@ -44,6 +44,7 @@ HostError is Shown {
 // The weights say what each quantity of a load costs when it's saturated, in units of distance.
 pub fn Host.new(nodes: [Node], distances: [List<Distance>], weights: Load = default_weights) -> Host
     fails HostError {
+  claim never panics
   claim succeeds == describes_a_host(nodes, distances, weights)
   claim if succeeds {
     identical(result.nodes, nodes)

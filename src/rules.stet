@@ -400,6 +400,13 @@ spec fn Branch.extends(self, parent: Branch) -> Bool {
   @cpu_nodes.size == parent.cpu_nodes.size + 1 and parent.cpu_nodes.is_prefix_of(@cpu_nodes)
 }
 
+// How many sets of nodes a branch stands for.
+spec fn Host.set_count(self, branch: Branch) -> Int {
+  claim result >= 1
+
+  1 << max(@nodes.size - branch.next_node(), 0)
+}
+
 // Whether this set of nodes is in any of the leads' branches.
 spec fn leads_to(leads: [Lead], cpu_nodes: [Size]) -> Bool {
   any lead in leads { lead.branch.cpu_nodes.is_prefix_of(cpu_nodes) }

@@ -39,6 +39,7 @@ fn Host.search(self, request: Request, options: Options) -> (List<Placement>, Bo
 
   prove @is_bound_for(request, pending[0].branch, pending[0].bound)
   while pending.pop() is some(lead) {
+    decreases pending.sum(other => @set_count(other.branch))
     invariant every other in pending { @is_branch(request.guest, other.branch) }
     invariant are_disjoint(pending)
       and every placement in best { not leads_to(pending, placement.cpu_nodes) }
@@ -130,6 +131,7 @@ fn Host.leads(
   }
 
   claim result.all_distinct(lead => lead.branch.next_node())
+  claim result.sum(lead => @set_count(lead.branch)) < @set_count(parent)
   claim every lead in result { @is_bound_for(request, lead.branch, lead.bound) }
   claim every layout: Layout {
     if @is_in_branch(request, parent, layout) and layout.cpu_nodes() != parent.cpu_nodes {
@@ -150,6 +152,8 @@ fn Host.leads(
     }
 
     invariant leads.all_distinct(lead => lead.branch.next_node())
+    invariant leads.sum(lead => @set_count(lead.branch))
+      <= branches[..at].sum(done => @set_count(done))
     invariant every lead in leads { @is_bound_for(request, lead.branch, lead.bound) }
     invariant every done in branches[..at] {
       swaps_of_first(done.cpu_nodes, lowest_twins, done.cpu_nodes.size).size >= count
@@ -183,6 +187,7 @@ fn Host.leads(
 fn Host.extensions(self, guest: Guest, branch: Branch) -> List<Branch> {
   proved require @is_branch(guest, branch)
   claim every longer in result { @is_branch(guest, longer) and longer.extends(branch) }
+  claim result.sum(longer => @set_count(longer)) < @set_count(branch)
   claim result.strictly_sorted((a, b) => a.next_node() > b.next_node())
   claim every node in 0..@nodes.size {
     if @can_extend(guest, branch, node) {
@@ -200,6 +205,7 @@ fn Host.extensions(self, guest: Guest, branch: Branch) -> List<Branch> {
       }
     }
 
+    invariant extensions.sum(longer => @set_count(longer)) < 1 << (@nodes.size - node)
     invariant extensions.strictly_sorted((a, b) => a.next_node() > b.next_node())
 
     free = @nodes[node].free_cores
