@@ -10,7 +10,9 @@
 - **What does "closer to its CPUs" mean when they're on several nodes?** We take it to mean a lower
   mean distance over all of the guest's CPUs.
 - **Which node numbers break a tie when a placement has several?** We compare the nodes that run
-  the CPUs, lowest first, as words are compared in a dictionary.
+  the CPUs, lowest first, as words are compared in a dictionary. Only layouts that fill all but
+  one of their nodes take part. One that leaves cores free on two nodes never scores better than
+  the best of those, but it can tie, as `[0, 1, 2]` may with `[0, 2]`, and it's never offered.
 
 ## Rules that must always hold
 
@@ -35,3 +37,6 @@
 - Distances needn't be symmetric, and a node needn't be nearest to itself.
 - A host with no nodes is refused.
 - Rejections come in order of node number.
+- A node's busyness is rounded to the nearest millionth, so loads that differ by less may tie.
+- Each set of nodes that the search looks at counts against `max_steps`, including the empty set
+  that it starts from and sets that are too small for the guest.

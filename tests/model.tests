@@ -46,14 +46,20 @@ fn best_totals(host: Host, guest: Guest, room: [Int]) -> List<(List<Int>, Points
   })
 }
 
-// The best of the layouts that leave cores over on at most one of their nodes, for each node set.
+fn nodes_of(cpus: [Int]) -> List<Size> {
+  List<Size>.filled_by(cpus.size, node => node).filter(node => cpus[node] > 0)
+}
+
+// Whether the CPUs leave cores over on at most one of their nodes.
+fn is_packed(host: Host, cpus: [Int]) -> Bool {
+  nodes_of(cpus).count(node => cpus[node] < host.nodes[node].free_cores) <= 1
+}
+
+// The best of the packed layouts, for each node set.
 fn plain_ranking(host: Host, totals: [(List<Int>, Points)]) -> List<Entry> {
   var entries = List<Entry>()
   for (cpus, total) in totals {
-    cpu_nodes = List<Size>.filled_by(cpus.size, node => node).filter(node => cpus[node] > 0)
-    if cpu_nodes.count(node => cpus[node] < host.nodes[node].free_cores) <= 1 {
-      entries.push(Entry { total, cpu_nodes })
-    }
+    if is_packed(host, cpus) { entries.push(Entry { total, cpu_nodes: nodes_of(cpus) }) }
   }
 
   entries.sort_by(entry => (entry.total.units, entry.cpu_nodes))
@@ -83,6 +89,38 @@ test "the ranking is the best of all layouts" (sample: SampleHost, request: Samp
       expect placement.overcommit[number]
         == max(placement.layout.memory[number] - max(node.free_memory, 0), 0)
     }
+  }
+}
+
+test "equally good layouts on the same nodes are chosen as the notes say" (
+  sample: SampleHost,
+  request: SampleRequest,
+) {
+  host = sample.host()
+  guest = request.guest()
+  room = request.room(host)
+  totals = best_totals(host, guest, room)
+  for placement in request.rank(host).placements {
+    // The highest node is the one that isn't filled, which leaves the most CPUs on the lowest.
+    cpu_ties = totals.filter(((cpus, total)) => {
+      total == placement.score.total
+        and nodes_of(cpus) == placement.cpu_nodes
+        and is_packed(host, cpus)
+    })
+
+    expect placement.layout.cpus.map(n => Int(n)) == cpu_ties.map(((cpus, _)) => cpus).max()
+
+    // As much as possible is free, and then each kind comes from the lowest nodes.
+    memory_ties = splits(guest.memory, room).filter(memory => {
+      host.score(Layout { ..placement.layout, memory: memory.map(n => Memory(n)) }).total
+        == placement.score.total
+    })
+
+    expect placement.layout.memory.map(n => Int(n)) == memory_ties.max_by(memory => {
+      free =
+        List.filled_by(memory.size, node => min(memory[node], max(host.nodes[node].free_memory, 0)))
+      (free.sum(), free, memory)
+    })
   }
 }
 

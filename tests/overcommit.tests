@@ -28,6 +28,12 @@ test "nothing is overcommitted while memory that's as good is free" {
   expect placement.layout.memory == [8, 8] and placement.overcommit == [0, 0]
 }
 
+test "memory that's equally good is overcommitted on the lowest node first" {
+  host = row_of([node(4, 8), node(4, 8)])
+  placement = host.place_overcommitted(Guest { cpus: 8, memory: 21 }, allowance: 4).placements[0]
+  expect placement.layout.memory == [12, 9] and placement.overcommit == [4, 1]
+}
+
 test "the largest allowance doesn't overflow" {
   guest = Guest { cpus: 1, memory: 1 << 56 }
   host = row_of([node(1, -(1 << 56)), node(1, 1 << 56)])

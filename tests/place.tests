@@ -1,4 +1,4 @@
-import numa { Guest, Host, Load, Node, Options, Ranking }
+import numa { Guest, Host, Layout, Load, Node, Options, Ranking }
 import ./samples { node, row_of }
 
 fn cpu_nodes(ranking: Ranking) -> List<List<Size>> {
@@ -40,6 +40,14 @@ test "ties go to the lowest node numbers" {
   expect cpu_nodes(wide) == [[0, 1], [0, 2], [0, 3], [1, 2], [1, 3], [2, 3]]
   expect wide.placements[0].layout.cpus == [4, 2, 0, 0]
   expect wide.placements[0].layout.memory == [8, 1, 0, 0]
+}
+
+test "CPUs aren't spread over an extra node just to win a tie" {
+  nodes = [node(4, 0, cpu_load: 0.1), node(4, 0, cpu_load: 0.1), node(2, 1)]
+  host = Host.new(nodes, List.filled(3, [10, 10, 10]))
+  best = host.place(Guest { cpus: 4, memory: 1 }).placements[0]
+  expect best.layout.cpus == [2, 0, 2]
+  expect host.score(Layout { cpus: [1, 1, 2], memory: [0, 0, 1] }) == best.score
 }
 
 test "a guest can take all that's free, and no more" {
