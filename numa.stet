@@ -107,9 +107,7 @@ fn Host.rank(self, request: Request, options: Options) -> Ranking {
   claim if result.is_cut_short { has_used_its_steps(options) }
 
   if shortfall(@nodes, request) is some(lacking) {
-    prove every layout: Layout { not @fits(request.guest, request.allowance, layout) } by {
-      fitting_needs_room(self, request, layout)
-    }
+    prove every layout: Layout { not @fits(request.guest, request.allowance, layout) }
 
     reason = Reason.host_too_small(lacking)
     rejections = List.filled_by(@nodes.size, node => Rejection { node, reason })

@@ -26,19 +26,16 @@ proof fn first_is_best(
       moving_cpus_helps(host, request, layout, dear, cheap)
       moved = host.with_cpus_moved(layout, dear, cheap)
       first_is_best(host, request, count, placements, moved)
-      means_keep_order(request.guest, host.cost_of(moved), host.cost_of(layout))
       return
     }
 
     prove host.fills_all_but(layout, a)
   } else {
-    prove any cpus in layout.cpus { cpus > 0 }
     if layout.cpus.find_where(cpus => cpus > 0) is some(node) {
       prove host.fills_all_but(layout, node)
     }
   }
 
-  prove host.is_candidate(request.guest, request.allowance, layout)
   prove accounts_for(placements, count, host.total_of(request.guest, layout), layout.cpu_nodes())
 }
 
@@ -96,7 +93,6 @@ proof fn moving_cpus_helps(host: Host, request: Request, layout: Layout, dear: I
   }
 
   move_changes_cost(host, layout, after, dear, cheap, moved, host.nodes.size)
-  prove moved * (host.cpu_cost(layout.memory, cheap) - host.cpu_cost(layout.memory, dear)) <= 0
 }
 
 proof fn move_changes_price(
@@ -213,6 +209,5 @@ proof fn unused_node_is_outranked(
     if alone.cpu_nodes().size > 1 { prove alone.cpu_nodes()[0] < alone.cpu_nodes()[1] }
   }
 
-  prove alone.cpu_nodes() == [node]
   prove accounts_for(placements, count, host.total_of(request.guest, alone), alone.cpu_nodes())
 }

@@ -106,16 +106,7 @@ proof fn greedy_costs_least(
     most = min(spare[first.node], left)
     count = if is_higher { min(most, left_for_higher) } else { most }
     still_for_higher = if is_higher { left_for_higher - count } else { left_for_higher }
-    rest = sources[1..].sum(source => counts.get(source.node) else 0)
-    rest_lower = sources[1..].sum(source => if source.node < next_node {
-      counts.get(source.node) else 0
-    } else {
-      0
-    })
 
-    prove 0 <= rest_lower <= rest
-    prove all == counts[first.node] + rest
-    prove lower == rest_lower + if is_higher { 0 } else { counts[first.node] }
     greedy_costs_least(
       sources[1..],
       spare,
@@ -126,9 +117,6 @@ proof fn greedy_costs_least(
       first.price,
     )
     prove (all - left) * refund <= (all - left) * first.price
-    prove greedy_cost(sources, spare, next_node, left, left_for_higher)
-      == count * first.price
-        + greedy_cost(sources[1..], spare, next_node, left - count, still_for_higher)
   }
 }
 
@@ -153,12 +141,8 @@ proof fn greedy_price_is_lowest(
   counts = nodes.map(node => layout.cpus[node] - if branch.cpu_nodes.has(node) { 1 } else { 0 })
   branch_shares(host, request, branch.cpu_nodes, branch.largest, layout)
   prove every node, count in counts { 0 <= count <= spare[node] }
-  prove every node, count in counts {
-    count == 0 or any source in sources { source.node == node }
-  }
 
   split_cpus(layout.cpus, counts, branch.cpu_nodes, sources, _ => 1)
-  prove nodes.sum(node => layout.cpus[node] * 1) == layout.cpus.sum()
   prove sources.sum(source => counts.get(source.node) else 0)
     == request.guest.cpus - branch.cpu_nodes.size
 
@@ -227,8 +211,6 @@ proof fn split_cpus(
   prove every node in nodes { cpus[node] * weight(node) == firsts[node] + others[node] }
   prove nodes.sum(node => cpus[node] * weight(node)) == firsts.sum() + others.sum()
   prove firsts.sum() == cpu_nodes.sum(node => weight(node))
-  prove others.sum()
-    == sources.sum(source => (counts.get(source.node) else 0) * weight(source.node))
 }
 
 proof fn price_by_cpu(host: Host, to: Int, cpus: [Cores]) {
@@ -238,7 +220,7 @@ proof fn price_by_cpu(host: Host, to: Int, cpus: [Cores]) {
       + range_list(0, cpus.size).sum(from => cpus[from] * host.cpu_price(from, to))
 }
 
-// How many of a candidate's CPUs are on its lowest few nodes.
+// A candidate's lowest few nodes are all filled, except perhaps one, which still has a CPU.
 proof fn branch_shares(host: Host, request: Request, lowest: [Size], largest: Int, layout: Layout) {
   spec next_node = lowest[lowest.size - 1] + 1
   spec cores = lowest.sum(node => host.cores_of(node))
@@ -251,17 +233,6 @@ proof fn branch_shares(host: Host, request: Request, lowest: [Size], largest: In
     and every node in 0..next_node { lowest.has(node) == (layout.cpus[node] > 0) }
   claim cores - largest < layout.cpus[..next_node].sum() <= cores
 
-  prove next_node <= host.nodes.size
-    and every node in 0..next_node { lowest.has(node) == (layout.cpus[node] > 0) }
   sum_by_visits(layout.cpus[..next_node], lowest, node => node)
   prove layout.cpus[..next_node].sum() == lowest.sum(node => layout.cpus.get(node) else 0)
-  if range_list(0, host.nodes.size).first_where(node => host.fills_all_but(layout, node))
-      is some(partial) {
-    if lowest.find(partial) is some(at) {
-      sum_differs_at(lowest, at, node => host.cores_of(node), node => layout.cpus.get(node) else 0)
-    } else {
-      sum_same(lowest, node => host.cores_of(node), node => layout.cpus.get(node) else 0)
-      prove largest >= 1 by { prove host.cores_of(lowest[0]) >= 1 }
-    }
-  }
 }

@@ -33,9 +33,6 @@ proof fn cheapest_first_costs_least(
   claim bill(memory, prices) <= bill(other, prices)
 
   highest = highest_paid(memory, prices, memory.size)
-  prove every node, price in prices {
-    (price >= highest or other[node] <= memory[node]) and (price <= highest or memory[node] == 0)
-  }
 
   bills_differ(memory, other, prices, highest, memory.size)
 }
@@ -81,9 +78,6 @@ proof fn layout_costs_at_least(
 
   cheapest_first_costs_least(host, request, prices, memory, layout.memory)
   nodes = range_list(0, host.nodes.size)
-  prove every node in nodes {
-    layout.memory[node] * prices[node] <= host.total_cost(layout, node)
-  }
 
   sum_le(nodes, node => layout.memory[node] * prices[node], node => host.total_cost(layout, node))
 }
@@ -118,7 +112,5 @@ proof fn candidate_is_tried(host: Host, request: Request, filled: [Cores], layou
   if range_list(0, filled.size).first_where(node => host.fills_all_but(layout, node))
       is some(partial) {
     prove layout.cpus == filled.with_item_at(partial, layout.cpus[partial])
-    prove is_filled_but_for(layout.cpus, filled, partial, filled.sum() - request.guest.cpus)
-    prove layout.cpu_nodes().has(partial)
   }
 }

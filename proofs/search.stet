@@ -33,8 +33,6 @@ proof fn branch_has_many_swaps(lowest: [Size], cpu_nodes: [Size], twins: [Size],
   require lowest.is_prefix_of(cpu_nodes)
     and swaps_of_first(lowest, twins, lowest.size).size >= count
   claim has_many_swaps(cpu_nodes, twins, count)
-
-  prove swaps_of_first(cpu_nodes[..lowest.size], twins, lowest.size).size >= count
 }
 
 spec fn Host.can_extend(self, guest: Guest, branch: Branch, node: Int) -> Bool {
@@ -52,10 +50,7 @@ proof fn next_node_extends(host: Host, request: Request, branch: Branch, layout:
 
   node = layout.cpu_nodes()[branch.cpu_nodes.size]
   longer = branch.cpu_nodes + [node]
-  prove layout.cpu_nodes().has(node) and longer.is_prefix_of(layout.cpu_nodes())
   branch_shares(host, request, longer, max(branch.largest, host.nodes[node].free_cores), layout)
-  prove longer.sum(it => host.cores_of(it)) == branch.cores + host.nodes[node].free_cores
-  prove layout.cpus.sum() == layout.cpus[..node + 1].sum() + layout.cpus[node + 1..].sum()
   prove layout.cpus[node + 1..].sum() <= host.nodes[node + 1..].sum(it => it.free_cores)
 }
 
@@ -64,7 +59,6 @@ proof fn total_is_not_negative(host: Host, guest: Guest, layout: Layout) {
   claim host.total_of(guest, layout) >= 0
 
   prove every to in 0..host.nodes.size { host.price(to, layout.cpus) >= 0 }
-  prove host.cost_of(layout) >= 0
 }
 
 // `after` is the best `count` of `before` and one more.
@@ -137,7 +131,6 @@ proof fn skipped_twins_are_accounted_for(
     }
 
     pigeonhole(swaps, swap => swap, made)
-    prove ahead.size == best.size
   }
 }
 
@@ -154,12 +147,6 @@ proof fn swap_is_recognized(layout: Layout, swap: Swap) {
   require layout.cpus.size == layout.memory.size and 0 <= swap.lower < swap.node < layout.cpus.size
   require layout.cpus[swap.node] > 0 and layout.cpus[swap.lower] == 0
   claim swap_between(layout.cpus, layout.swapped(swap.lower, swap.node).cpu_nodes()) == swap
-
-  swapped = layout.swapped(swap.lower, swap.node)
-  prove every node, cpus in layout.cpus {
-    (cpus > 0 and not swapped.cpu_nodes().has(node)) == (node == swap.node)
-      and (cpus == 0 and swapped.cpu_nodes().has(node)) == (node == swap.lower)
-  }
 
   prove range_list(0, layout.cpus.size)[swap.node] == swap.node
     and range_list(0, layout.cpus.size)[swap.lower] == swap.lower
@@ -184,11 +171,4 @@ proof fn swap_lowers_node_sum(cpus: [Cores], swap: Swap) {
     swap.lower,
     swap.node,
   )
-  prove swap.lower * cpus[swap.node] < swap.node * cpus[swap.node]
-}
-
-proof fn fitting_needs_room(host: Host, request: Request, layout: Layout) {
-  claim if host.fits(request.guest, request.allowance, layout) {
-    has_room(host.nodes, request.guest, request.allowance)
-  }
 }

@@ -16,11 +16,6 @@ proof fn sum_by_visits<T: Exact>(values: [Int], visits: [T], index: fn(T) -> Int
     earlier = visits[..visits.size - 1]
     rest = values.with_item_at(index(last), 0)
     sum_by_visits(rest, earlier, index)
-    sum_same(
-      earlier,
-      visit => values.get(index(visit)) else 0,
-      visit => rest.get(index(visit)) else 0,
-    )
   }
 }
 

@@ -26,14 +26,6 @@ spec fn Host.are_twins_of_each(self, twins: [Size]) -> Bool {
   twins.size == @nodes.size and every node, twin in twins { @are_alike(twin, node) }
 }
 
-proof fn twins_of_one_node_are_alike(host: Host, twins: [Size], a: Int, b: Int) {
-  require host.are_twins_of_each(twins) and 0 <= a < twins.size and 0 <= b < twins.size
-  require twins[a] == twins[b]
-  claim host.are_alike(a, b)
-
-  prove host.are_alike(twins[a], a) and host.are_alike(twins[a], b)
-}
-
 spec fn Layout.swapped(self, a: Int, b: Int) -> Layout {
   require @cpus.size == @memory.size and 0 <= a < @cpus.size and 0 <= b < @cpus.size
 
@@ -112,12 +104,7 @@ proof fn lower_node_comes_first(first: [Size], second: [Size], lower: Int) {
   claim first < second
   decreases first.size
 
-  prove first.has(first[0]) and second.has(second[0])
-
-  if first[0] == second[0] {
-    prove every node in 0..lower { first[1..].has(node) == second[1..].has(node) }
-    lower_node_comes_first(first[1..], second[1..], lower)
-  }
+  if first[0] == second[0] { lower_node_comes_first(first[1..], second[1..], lower) }
 }
 
 // One way to trade a node for a lower one.
@@ -177,9 +164,6 @@ proof fn swap_wins_the_tie(
   claim host.total_of(request.guest, swapped) == host.total_of(request.guest, layout)
   claim swapped.cpu_nodes() < layout.cpu_nodes()
 
-  prove layout.cpu_nodes().has(swap.node) and not layout.cpu_nodes().has(swap.lower)
-  prove layout.cpus[swap.node] > 0 and layout.cpus[swap.lower] == 0
-  twins_of_one_node_are_alike(host, twins, swap.lower, swap.node)
   swap_keeps_candidate(host, request, layout, swap.lower, swap.node)
   swap_keeps_cost(host, layout, swap.lower, swap.node)
   lower_node_comes_first(swapped.cpu_nodes(), layout.cpu_nodes(), swap.lower)

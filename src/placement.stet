@@ -133,20 +133,13 @@ fn Host.buy_memory(self, request: Request, prices: [Price]) -> List<Memory> {
   var offers = @offers(prices, 0)
   if request.allowance > 0 { offers.append(@offers(prices, request.allowance)) }
   offers.sort_by_int(offer => offer.price)
-  prove every offer in offers {
-    offer.node < @nodes.size and offer.price == prices[offer.node]
-  }
-
-  prove every number, node in @nodes {
-    any offer in offers {
-      offer.node == number and offer.limit == room_of(node, request.allowance)
-    }
-  }
 
   var memory = List<Memory>.filled(@nodes.size, 0), left: Memory = request.guest.memory
   for at, offer in offers {
     invariant memory.size == @nodes.size and memory.sum() + left == request.guest.memory
     invariant left == 0 or every taken in offers[..at] { memory[taken.node] >= taken.limit }
+
+    // By the time that an offer is taken, the cheaper ones are all used up.
     invariant @is_cheapest_first(request, prices, memory)
 
     if offer.limit <= memory[offer.node] { continue }

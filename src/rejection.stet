@@ -68,7 +68,6 @@ fn Host.rejections(self, request: Request, placements: [Placement]) -> List<Reje
   var rejections = List<Rejection>()
   for node in 0..@nodes.size {
     invariant every rejection in rejections { rejection.node < node }
-    invariant rejections.strictly_sorted((a, b) => a.node < b.node)
 
     if placements.any(placement => placement.uses_node(node)) { continue }
     rejections.push(Rejection { node, reason: @reason_unused(request, placements, node) })

@@ -26,12 +26,12 @@ pub proof fn closer_memory_never_scores_worse(
   costs_before = nodes.map(node => host.total_cost(before, node))
   costs_after = nodes.map(node => host.total_cost(after, node))
   moved = before.memory[far] - after.memory[far]
-  sums_differ_at_two(before.memory, after.memory, far, near)
   sums_differ_at_two(costs_before, costs_after, far, near)
   prove after.memory.sum() == before.memory.sum()
+
+  // The nearer node is cheaper, since no surcharge makes up for one step in distance.
   prove host.price(near, before.cpus) <= host.price(far, before.cpus)
   prove moved * host.price(near, before.cpus) <= moved * host.price(far, before.cpus)
-  prove costs_after.sum() <= costs_before.sum()
   prove nodes.sum(at => host.total_cost(after, at)) <= nodes.sum(at => host.total_cost(before, at))
 }
 

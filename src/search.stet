@@ -197,7 +197,6 @@ fn Host.extensions(self, guest: Guest, branch: Branch) -> List<Branch> {
 
   var extensions = List<Branch>(), later_cores: i128 = 0
   for node in reverse branch.next_node()..@nodes.size {
-    invariant every longer in extensions { longer.next_node() > node }
     invariant later_cores == @nodes[node..].sum(it => it.free_cores)
     invariant every done in node..@nodes.size {
       if @can_extend(guest, branch, done) {
@@ -206,7 +205,6 @@ fn Host.extensions(self, guest: Guest, branch: Branch) -> List<Branch> {
     }
 
     invariant extensions.sum(longer => @set_count(longer)) < 1 << (@nodes.size - node)
-    invariant extensions.strictly_sorted((a, b) => a.next_node() > b.next_node())
 
     free = @nodes[node].free_cores
     cores = branch.cores + free

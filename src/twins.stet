@@ -12,12 +12,8 @@ fn Host.lowest_twins(self) -> List<Size> {
 
   var lowest = List<Size>()
   for node in 0..@nodes.size {
-    invariant lowest.size == node and every other, twin in lowest { @are_alike(twin, other) }
-
     var twin = node
     for lower in 0..node {
-      invariant twin == node
-
       if lowest[lower] == lower and @are_twins(lower, node) {
         twin = lower
         break
