@@ -54,11 +54,27 @@ proof fn next_node_extends(host: Host, request: Request, branch: Branch, layout:
   prove layout.cpus[node + 1..].sum() <= host.nodes[node + 1..].sum(it => it.free_cores)
 }
 
-proof fn total_is_not_negative(host: Host, guest: Guest, layout: Layout) {
-  require host.is_shaped_for(layout)
-  claim host.total_of(guest, layout) >= 0
+proof fn zero_is_a_bound(host: Host, request: Request, branch: Branch) {
+  claim host.is_bound_for(request, branch, 0)
 
-  prove every to in 0..host.nodes.size { host.price(to, layout.cpus) >= 0 }
+  prove every layout: Layout {
+    if host.is_shaped_for(layout) { host.total_of(request.guest, layout) >= 0 }
+  } by {
+    prove every to in 0..host.nodes.size { host.price(to, layout.cpus) >= 0 }
+  }
+}
+
+proof fn branch_is_outranked(host: Host, request: Request, best: [Placement], lead: Lead) {
+  require host.is_bound_for(request, lead.branch, lead.bound)
+  require are_ahead_of(best, lead.bound.units, lead.branch.cpu_nodes)
+  claim every layout: Layout {
+    if host.is_in_branch(request, lead.branch, layout) {
+      are_ahead_of(best, host.total_of(request.guest, layout), layout.cpu_nodes())
+    }
+  } by {
+    prove lead.bound.units <= host.total_of(request.guest, layout)
+    prove lead.branch.cpu_nodes <= layout.cpu_nodes()
+  }
 }
 
 // `after` is the best `count` of `before` and one more.
@@ -90,6 +106,61 @@ proof fn stays_accounted_for(
 
   claim if added.cpu_nodes == cpu_nodes and added.score.total.units <= total {
     accounts_for(after, count, total, cpu_nodes)
+  }
+}
+
+// Offering a placement accounts for every candidate on its nodes, and loses none of the others.
+proof fn more_are_accounted_for(
+  host: Host,
+  request: Request,
+  count: Int,
+  before: [Placement],
+  added: Placement,
+  after: [Placement],
+) {
+  require is_best_of(after, before, added, count)
+    and host.is_best_on_its_nodes(request.guest, request.allowance, added)
+  claim every layout: Layout {
+    if host.is_candidate(request.guest, request.allowance, layout)
+        and (layout.cpu_nodes() == added.cpu_nodes
+          or accounts_for(
+            before,
+            count,
+            host.total_of(request.guest, layout),
+            layout.cpu_nodes(),
+          )) {
+      accounts_for(after, count, host.total_of(request.guest, layout), layout.cpu_nodes())
+    }
+  } by {
+    stays_accounted_for(
+      after,
+      before,
+      added,
+      count,
+      host.total_of(request.guest, layout),
+      layout.cpu_nodes(),
+    )
+  }
+}
+
+proof fn nothing_is_left_out(
+  host: Host,
+  request: Request,
+  count: Int,
+  twins: [Size],
+  best: [Placement],
+) {
+  require host.are_twins_of_each(twins)
+    and host.covers(request, count, twins, best, [])
+    and best.size <= count
+  claim host.leaves_nothing_out(request.guest, request.allowance, count, best)
+
+  prove every layout: Layout {
+    if host.is_candidate(request.guest, request.allowance, layout) {
+      accounts_for(best, count, host.total_of(request.guest, layout), layout.cpu_nodes())
+    }
+  } by {
+    skipped_twins_are_accounted_for(host, request, count, twins, best, layout)
   }
 }
 

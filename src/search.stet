@@ -31,13 +31,7 @@ fn Host.search(self, request: Request, options: Options) -> (List<Placement>, Bo
   lowest_twins = @lowest_twins()
   var best = List<Placement>(), pending: List<Lead> = [Lead { branch: Branch {}, bound: 0 }]
   var steps_left = options.max_steps
-  prove every layout: Layout {
-    if @is_shaped_for(layout) { @total_of(request.guest, layout) >= 0 }
-  } by {
-    total_is_not_negative(self, request.guest, layout)
-  }
-
-  prove @is_bound_for(request, pending[0].branch, pending[0].bound)
+  proof zero_is_a_bound(self, request, pending[0].branch)
   while pending.pop() is some(lead) {
     decreases pending.sum(other => @set_count(other.branch))
     invariant every other in pending { @is_branch(request.guest, other.branch) }
@@ -56,17 +50,7 @@ fn Host.search(self, request: Request, options: Options) -> (List<Placement>, Bo
     // A branch's own nodes come before any longer list in it, so this settles ties too.
     if best.get(options.count - 1) is some(last)
         and last.outranks(lead.bound, lead.branch.cpu_nodes) {
-      prove best.size == options.count
-        and are_ahead_of(best, lead.bound.units, lead.branch.cpu_nodes)
-      prove every layout: Layout {
-        if @is_in_branch(request, lead.branch, layout) {
-          are_ahead_of(best, @total_of(request.guest, layout), layout.cpu_nodes())
-        }
-      } by {
-        prove lead.bound.units <= @total_of(request.guest, layout)
-        prove lead.branch.cpu_nodes <= layout.cpu_nodes()
-      }
-
+      proof branch_is_outranked(self, request, best, lead)
       continue
     }
 
@@ -77,40 +61,13 @@ fn Host.search(self, request: Request, options: Options) -> (List<Placement>, Bo
       spec before = best
       spec added = placement
       keep_best(edit best, placement, options.count)
-      prove every layout: Layout {
-        if @is_candidate(request.guest, request.allowance, layout)
-            and (layout.cpu_nodes() == lead.branch.cpu_nodes
-              or accounts_for(
-                before,
-                options.count,
-                @total_of(request.guest, layout),
-                layout.cpu_nodes(),
-              )) {
-          accounts_for(best, options.count, @total_of(request.guest, layout), layout.cpu_nodes())
-        }
-      } by {
-        stays_accounted_for(
-          best,
-          before,
-          added,
-          options.count,
-          @total_of(request.guest, layout),
-          layout.cpu_nodes(),
-        )
-      }
+      proof more_are_accounted_for(self, request, options.count, before, added, best)
     }
 
     pending.append(@leads(request, options.count, sources, lowest_twins, lead.branch))
   }
 
-  prove every layout: Layout {
-    if @is_candidate(request.guest, request.allowance, layout) {
-      accounts_for(best, options.count, @total_of(request.guest, layout), layout.cpu_nodes())
-    }
-  } by {
-    skipped_twins_are_accounted_for(self, request, options.count, lowest_twins, best, layout)
-  }
-
+  proof nothing_is_left_out(self, request, options.count, lowest_twins, best)
   (best, false)
 }
 
