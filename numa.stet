@@ -20,6 +20,9 @@ part proofs/twins
 part proofs/search
 part proofs/best
 
+// Any new way to get a placement has to go through one of the two calls, and so keeps their rules.
+claim never uses Host.place_on except [Host.place, Host.place_overcommitted]
+
 pub type Positive = Int where it >= 1
 
 // `count` is the most placements to return. An exact search can take very long if a guest spans

@@ -14,6 +14,10 @@ test "a guest that fits on one node goes to the least busy" {
   expect ranking.placements[0].layout.memory == [0, 16, 0]
 }
 
+test "by default, the search gives three placements and is never cut short" {
+  expect Options {} == Options { count: 3, max_steps: none }
+}
+
 test "distance is weighed against load" {
   guest = Guest { cpus: 2, memory: 4 }
   expect cpu_nodes(row_of([node(2, 4, cpu_load: 0.9), node(2, 0)]).place(guest)) == [[0], [1]]
