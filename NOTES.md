@@ -22,9 +22,11 @@
 3. A placement holds my whole guest, and if the host has room for the guest, I get a placement.
 4. A score is never negative, and its parts add up to it.
 5. Moving some memory to a node that's closer to the guest's CPUs never raises the score.
-6. The ranking is in order of score, and ties go to the lowest node numbers. Unless I cut the
-   search short, nothing scores better than its first placement.
+6. The ranking is in order of score, ties go to the lowest node numbers, and no set of nodes comes
+   twice. Unless I cut the search short, nothing scores better than its first placement, and no
+   alternative that belongs in it is missing.
 7. Every node is either used by a placement that I'm given, or rejected with a true reason.
+8. The search ends. It's only cut short if I set `max_steps`, and then only once it has taken them.
 
 ## Other rules
 

@@ -107,26 +107,59 @@ it without a grant, and a program can keep it to one module with a line in its l
 
 ## What's proved
 
-For every host and guest, and whether or not the search is cut short:
+The claims are at the top of each call. src/rules.stet defines their terms, and proofs/ has the
+longer arguments. They hold for every host and guest, whatever its size.
+
+**Hosts and scores**
+
+- `Host.new` accepts exactly the descriptions that have a node, square distances, and loads and
+  weights in range. It keeps the nodes and distances as given.
+- A node's busyness is its load times the weights, to the nearest millionth. The proof allows 0.51
+  of a millionth, which leaves room for the rounding of floats.
+- A score is never negative, its parts add up to its total, and it follows the formula above.
+- Moving memory to a node whose mean distance from the guest's CPUs is lower never raises the score.
+
+**Every ranking, from either call, even if it's cut short**
 
 - No placement gives a node more CPUs than it has free cores. `place` never gives a node more
   memory than it has free, and `place_overcommitted` stays within its allowance.
-- A placement holds exactly the guest's CPUs and memory, and its `cpu_nodes` and `overcommit` agree
-  with its layout.
-- A score is never negative, and its parts add up to its total. It follows the formula above from
-  each node's busyness. Working out busyness from a load and the weights is only tested.
-- Moving memory to a node whose mean distance from the guest's CPUs is lower never raises the score.
-- A ranking is in order of score and then of `cpu_nodes`, and is no longer than `count`.
-- Every node is either used or rejected. A shortfall is exact, a full node has nothing to give, and
-  an outranked node has room for the guest and reports a score no better than any in the ranking.
-- Given values that are in range, no index is out of bounds and nothing overflows.
+- There's a placement exactly when the host has room for the guest.
+- A placement holds exactly the guest's CPUs and memory, and its `cpu_nodes`, `overcommit` and score
+  agree with its layout.
+- Each placement is *packed*, which means that it takes all the free cores of all but one of its
+  CPUs' nodes. No packed layout that fits on the same nodes scores less.
+- A ranking is in order of score and then of `cpu_nodes`, never has the same `cpu_nodes` twice, and
+  is no longer than `count`.
+- Every node is either used or rejected once, in order of number. A shortfall is exact, and a full
+  node has nothing to give. An outranked node reports the score of the guest on that node alone,
+  and every placement ranks ahead of that, ties included. A node is `:not_tried` only if it has
+  room for the guest and would rank ahead of some placement.
+- The search is only cut short once it has taken `max_steps` steps, and takes no more unless it has
+  no placement yet.
+- The call ends and doesn't panic. Nothing is proved about its time or memory.
 
-That a guest gets a placement whenever the host has room is checked on every call, which would
-panic otherwise.
+**A ranking that isn't cut short**
+
+- No layout that fits, packed or not, scores less than the first placement.
+- Nothing is left out. For each packed layout that fits, the ranking either has a placement on the
+  same nodes that's at least as good, or has `count` placements that all score less or tie on lower
+  nodes.
+- No node is `:not_tried`.
+
+The compiler also checks that `place` doesn't use the marked call, and that no other public function
+goes round those two to reach the search. Given values that are in range, no index is out of bounds
+and nothing overflows.
+
+## What's checked as it runs
+
+Only the ranges of the whole numbers that you pass in, where you build them.
 
 ## What's only tested
 
-- The first placement is the best of all layouts, and the rest are the next best alternatives. That's
-  compared with trying every layout on small hosts, and with a search that skips nothing.
-- An outranked node's score is that of the guest on that node alone.
-- The search ends, and `max_steps` and `is_cut_short` work as described.
+- The marked call is refused in a package that has no grant, and in a program whose limits ban
+  opt-outs or keep the call to another module. test/marked_call.sh has the compiler judge each.
+- Which of two equally good layouts on the same nodes is chosen. NOTES.md has the rules, and they're
+  compared with trying every layout on small hosts.
+- Which error a bad host or layout gets, the wording of the reasons, the default weights and
+  options, and adding and scaling loads.
+- That the search skips enough to finish on large hosts, for a few of up to 1,024 nodes.
