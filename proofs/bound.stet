@@ -234,5 +234,4 @@ proof fn branch_shares(host: Host, request: Request, lowest: [Size], largest: In
   claim cores - largest < layout.cpus[..next_node].sum() <= cores
 
   sum_by_visits(layout.cpus[..next_node], lowest, node => node)
-  prove layout.cpus[..next_node].sum() == lowest.sum(node => layout.cpus.get(node) else 0)
 }

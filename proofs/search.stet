@@ -64,6 +64,7 @@ proof fn zero_is_a_bound(host: Host, request: Request, branch: Branch) {
   }
 }
 
+// The branch's layouts score at least its bound, and their nodes come no earlier than its own.
 proof fn branch_is_outranked(host: Host, request: Request, best: [Placement], lead: Lead) {
   require host.is_bound_for(request, lead.branch, lead.bound)
   require are_ahead_of(best, lead.bound.units, lead.branch.cpu_nodes)
@@ -71,9 +72,6 @@ proof fn branch_is_outranked(host: Host, request: Request, best: [Placement], le
     if host.is_in_branch(request, lead.branch, layout) {
       are_ahead_of(best, host.total_of(request.guest, layout), layout.cpu_nodes())
     }
-  } by {
-    prove lead.bound.units <= host.total_of(request.guest, layout)
-    prove lead.branch.cpu_nodes <= layout.cpu_nodes()
   }
 }
 
