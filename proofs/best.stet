@@ -114,6 +114,12 @@ proof fn move_changes_price(
   nodes = range_list(0, before.size)
   price_by_cpu(host, to, before)
   price_by_cpu(host, to, after)
+
+  // These keep the proof quick.
+  prove after[dear] * host.cpu_price(dear, to)
+      == before[dear] * host.cpu_price(dear, to) - moved * host.cpu_price(dear, to)
+    and after[cheap] * host.cpu_price(cheap, to)
+      == before[cheap] * host.cpu_price(cheap, to) + moved * host.cpu_price(cheap, to)
   sums_differ_at_two(
     nodes.map(from => before[from] * host.cpu_price(from, to)),
     nodes.map(from => after[from] * host.cpu_price(from, to)),

@@ -44,6 +44,8 @@ spec fn Host.greedy_price(
   branch: Branch,
   spare: [Cores],
 ) -> Int {
+  opaque
+
   require 0 <= to < @nodes.size
 
   left = guest.cpus - branch.cpu_nodes.size
@@ -117,6 +119,40 @@ proof fn greedy_costs_least(
       first.price,
     )
     prove (all - left) * refund <= (all - left) * first.price
+  }
+}
+
+proof fn cheapest_bill_is_a_bound(
+  host: Host,
+  request: Request,
+  sources: [List<Source>],
+  branch: Branch,
+  spare: [Cores],
+  prices: [Price],
+  memory: [Memory],
+  bound: Points,
+) {
+  require host.are_sources(sources) and host.is_spare(branch.cpu_nodes, branch.next_node(), spare)
+  require host.is_branch(request.guest, branch) and branch.cpu_nodes.size > 0
+  require host.is_cheapest_first(request, prices, memory) and host.is_memory_for(request, memory)
+  require every to, price in prices {
+    price == host.greedy_price(request.guest, to, sources[to], branch, spare)
+  }
+
+  require bound.units == bill(memory, prices) / (request.guest.cpus * request.guest.memory)
+  claim host.is_bound_for(request, branch, bound)
+
+  prove every layout: Layout {
+    if host.is_in_branch(request, branch, layout) {
+      bound.units <= host.total_of(request.guest, layout)
+    }
+  } by {
+    prove every to, price in prices { price <= host.price(to, layout.cpus) } by {
+      greedy_price_is_lowest(host, request, to, sources[to], branch, spare, layout)
+    }
+
+    layout_costs_at_least(host, request, prices, memory, layout)
+    means_keep_order(request.guest, bill(memory, prices), host.cost_of(layout))
   }
 }
 

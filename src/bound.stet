@@ -52,7 +52,12 @@ fn Host.bound(self, request: Request, sources: [List<Source>], branch: Branch) -
   })
 
   for at, node in branch.cpu_nodes {
-    invariant @is_spare(branch.cpu_nodes[..at], branch.next_node(), spare)
+    invariant spare.size == @nodes.size
+    invariant every done in branch.cpu_nodes[..at] { spare[done] == @nodes[done].free_cores - 1 }
+    invariant every other, cores in spare {
+      branch.cpu_nodes.has(other)
+        or cores == if other >= branch.next_node() { @nodes[other].free_cores } else { 0 }
+    }
 
     spare[node] = @nodes[node].free_cores - 1
   }
@@ -70,20 +75,9 @@ fn Host.bound(self, request: Request, sources: [List<Source>], branch: Branch) -
     cost += i128(share) * prices[node]
   }
 
-  prove every layout: Layout {
-    if @is_in_branch(request, branch, layout) {
-      cost / (request.guest.cpus * request.guest.memory) <= @total_of(request.guest, layout)
-    }
-  } by {
-    prove every node, price in prices { price <= @price(node, layout.cpus) } by {
-      greedy_price_is_lowest(self, request, node, sources[node], branch, spare, layout)
-    }
-
-    layout_costs_at_least(self, request, prices, memory, layout)
-    means_keep_order(request.guest, cost, @cost_of(layout))
-  }
-
-  request.guest.mean(cost)
+  bound = request.guest.mean(cost)
+  proof cheapest_bill_is_a_bound(self, request, sources, branch, spare, prices, memory, bound)
+  bound
 }
 
 fn Host.lowest_price(
