@@ -80,6 +80,27 @@ test "both calls take exactly the steps that they're allowed" {
   expect ranking.is_cut_short == (max_steps < 9)
 }
 
+// Its nodes are idle, and are numbered round and round a ring of sockets.
+fn ring_host(size: Size, sockets: Size) -> Host {
+  distances = List.filled_by(size, from => {
+    List<Distance>.filled_by(size, to => {
+      apart = (from - to).abs() % sockets
+      if from == to { 10 } else { 12 + 4 * min(apart, sockets - apart) }
+    })
+  })
+
+  Host.new(List.filled(size, Node { free_cores: 16, free_memory: 64 }), distances)
+}
+
+// The most promising branch passes over low nodes, and then can't do without their twins.
+test "max_steps stops a search whose first branch needs nodes that it would rather skip" {
+  host = ring_host(72, 14)
+  guest = Guest { cpus: 720, memory: 512 }
+  options = Options { max_steps: 10 }
+  ranking = each(host.place(guest, options), host.place_overcommitted(guest, 0, options))
+  expect ranking.is_cut_short and ranking.placements.size == 1
+}
+
 test "a node that would have ranked higher isn't said to be outranked" {
   // Node 0 looks best at first, since 1 is near the memory on 3, and 2 is near the memory on 4.
   // But it can only be paired with one of them.
