@@ -51,6 +51,7 @@ pub fn Host.place(self, guest: Guest, options: Options = Options {}) -> Ranking 
   claim @explains(guest, 0, result.placements, result.rejections)
   claim result.is_cut_short or has_tried_all(result.rejections)
   claim before Host.place_on { may_take_a_step(options) }
+  claim @keeps_to_its_steps(options)
   claim if result.is_cut_short { has_used_its_steps(options) }
   claim never panics
   claim terminates
@@ -82,6 +83,7 @@ pub restricted fn Host.place_overcommitted(
   claim @explains(guest, allowance, result.placements, result.rejections)
   claim result.is_cut_short or has_tried_all(result.rejections)
   claim before Host.place_on { may_take_a_step(options) }
+  claim @keeps_to_its_steps(options)
   claim if result.is_cut_short { has_used_its_steps(options) }
   claim never panics
   claim terminates
@@ -107,6 +109,7 @@ fn Host.rank(self, request: Request, options: Options) -> Ranking {
   claim @explains(request.guest, request.allowance, result.placements, result.rejections)
   claim result.is_cut_short or has_tried_all(result.rejections)
   claim before Host.place_on { may_take_a_step(options) }
+  claim @keeps_to_its_steps(options)
   claim if result.is_cut_short { has_used_its_steps(options) }
 
   if shortfall(@nodes, request) is some(lacking) {

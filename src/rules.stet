@@ -273,6 +273,11 @@ spec fn may_take_a_step(options: Options) -> Bool {
   not has_used_its_steps(options) or Host.place_on never returned some(_)
 }
 
+// The first placement may need a step for the empty set and one for each node, but no more.
+spec fn Host.keeps_to_its_steps(self, options: Options) -> Bool {
+  if options.max_steps is some(limit) { Host.place_on.calls.size <= max(limit, @nodes.size + 1) }
+}
+
 pub spec fn has_room(nodes: [Node], guest: Guest, allowance: Int) -> Bool {
   nodes.sum(node => node.free_cores) >= guest.cpus
     and nodes.sum(node => room_of(node, allowance)) >= guest.memory

@@ -25,6 +25,7 @@ fn Host.search(self, request: Request, options: Options) -> (List<Placement>, Bo
   claim is_in_rank_order(result.0) and result.0.size <= options.count
   claim result.1 or @leaves_nothing_out(request.guest, request.allowance, options.count, result.0)
   claim before Host.place_on { may_take_a_step(options) }
+  claim @keeps_to_its_steps(options)
   claim if result.1 { result.0.size > 0 and has_used_its_steps(options) }
 
   sources = @sources()
