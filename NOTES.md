@@ -27,6 +27,7 @@
    alternative that belongs in it is missing.
 7. Every node is either used by a placement that I'm given, or rejected with a true reason.
 8. The search ends. It's only cut short if I set `max_steps`, and then only once it has taken them.
+   It never takes more than those, or one more than the host has nodes if that's more.
 
 ## Other rules
 

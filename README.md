@@ -135,7 +135,7 @@ longer arguments. They hold for every host and guest, whatever its size.
   and every placement ranks ahead of that, ties included. A node is `:not_tried` only if it has
   room for the guest and would rank ahead of some placement.
 - The search is only cut short once it has taken `max_steps` steps, and takes no more unless it has
-  no placement yet.
+  no placement yet. Even then, it takes at most one step more than the host has nodes.
 - The call ends and doesn't panic. Nothing is proved about its time or memory.
 
 **A ranking that isn't cut short**

@@ -27,7 +27,7 @@ pub type Positive = Int where it >= 1
 
 // `count` is the most placements to return. An exact search can take very long if a guest spans
 // many nodes of a large host. With `max_steps`, it stops after trying that many sets of nodes, or
-// at its first placement if that's later.
+// at its first placement if that's later. That takes at most one step more than there are nodes.
 pub data Options { count: Positive = 3, max_steps: Size? = none }
 
 // The placements are best first, and there are none only if the host has no room for the guest.

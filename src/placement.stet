@@ -31,11 +31,19 @@ fn Host.place_on(self, request: Request, cpu_nodes: [Size]) -> Placement? {
     }
   }
 
+  claim every partial in cpu_nodes {
+    if 0 <= cpu_nodes.sum(node => @cores_of(node)) - request.guest.cpus < @cores_of(partial) {
+      result is not none
+    }
+  }
+
   var filled = List<Cores>.filled(@nodes.size, 0)
   for at, node in cpu_nodes {
     invariant every other, cores in filled {
       cores == if cpu_nodes[..at].has(other) { @nodes[other].free_cores } else { 0 }
     }
+
+    invariant filled.sum() == cpu_nodes[..at].sum(done => @cores_of(done))
 
     filled[node] = @nodes[node].free_cores
   }
@@ -69,6 +77,8 @@ fn Host.place_on(self, request: Request, cpu_nodes: [Size]) -> Placement? {
         }
       }
     }
+
+    invariant every tried in cpu_nodes[at..] { filled[tried] <= excess or best is not none }
 
     if filled[partial] <= excess { continue }
     var cpus = copy filled

@@ -381,6 +381,14 @@ spec fn Host.is_branch(self, guest: Guest, branch: Branch) -> Bool {
     and branch.cpu_nodes.size <= branch.cores - branch.largest + 1
 }
 
+// With all the higher nodes, the branch has cores enough, and its largest node can be the one that
+// isn't filled.
+spec fn Host.has_a_placement(self, guest: Guest, branch: Branch) -> Bool {
+  0 <= branch.next_node() <= @nodes.size
+    and guest.cpus <= branch.cores + @nodes[branch.next_node()..].sum(it => it.free_cores)
+    and (branch.largest == 0 or any node in branch.cpu_nodes { @cores_of(node) == branch.largest })
+}
+
 spec fn Host.cores_of(self, node: Int) -> Int { @nodes.get(node)?.free_cores else 0 }
 
 // The layout is a candidate, and its lowest nodes are the branch's.

@@ -47,6 +47,14 @@ fn Host.search(self, request: Request, options: Options) -> (List<Placement>, Bo
     }
 
     invariant best.is_empty() == not Host.place_on returned some(_)
+    invariant @keeps_to_its_steps(options)
+
+    // Until it has a placement, the search never turns back.
+    invariant if best.is_empty() {
+      pending.last() is some(next)
+        and @has_a_placement(request.guest, next.branch)
+        and Host.place_on.calls.size <= next.branch.next_node()
+    }
 
     // A branch's own nodes come before any longer list in it, so this settles ties too.
     if best.get(options.count - 1) is some(last)
@@ -65,14 +73,17 @@ fn Host.search(self, request: Request, options: Options) -> (List<Placement>, Bo
       proof more_are_accounted_for(self, request, options.count, before, added, best)
     }
 
-    pending.append(@leads(request, options.count, sources, lowest_twins, lead.branch))
+    must_go_on = best.is_empty()
+    pending.append(@leads(request, options.count, sources, lowest_twins, lead.branch, must_go_on))
   }
 
   proof nothing_is_left_out(self, request, options.count, lowest_twins, best)
   (best, false)
 }
 
-// Returns the extensions of a branch that are worth searching, with the most promising last.
+// Returns the extensions of a branch that are worth searching, with the most promising last. With
+// `must_go_on`, it keeps the lowest one if none is worth it. Otherwise the search could meet
+// countless dead ends before its first placement, and `max_steps` couldn't stop it.
 fn Host.leads(
   self,
   request: Request,
@@ -80,12 +91,18 @@ fn Host.leads(
   sources: [List<Source>],
   lowest_twins: [Size],
   parent: Branch,
+  must_go_on: Bool,
 ) -> List<Lead> {
   proved require has_room(@nodes, request.guest, request.allowance)
   proved require @are_sources(sources) and @are_twins_of_each(lowest_twins)
   proved require @is_branch(request.guest, parent)
   claim every lead in result {
     @is_branch(request.guest, lead.branch) and lead.branch.extends(parent)
+  }
+
+  claim if @has_a_placement(request.guest, parent) {
+    (every lead in result { @has_a_placement(request.guest, lead.branch) })
+      and (result.size > 0 or not must_go_on or parent.cores >= request.guest.cpus)
   }
 
   claim result.all_distinct(lead => lead.branch.next_node())
@@ -109,6 +126,11 @@ fn Host.leads(
       every later in at..branches.size { branches[later].next_node() < lead.branch.next_node() }
     }
 
+    invariant if @has_a_placement(request.guest, parent) {
+      every lead in leads { @has_a_placement(request.guest, lead.branch) }
+    }
+
+    invariant if must_go_on and 0 < at == branches.size { leads.size > 0 }
     invariant leads.all_distinct(lead => lead.branch.next_node())
     invariant leads.sum(lead => @set_count(lead.branch))
       <= branches[..at].sum(done => @set_count(done))
@@ -118,7 +140,8 @@ fn Host.leads(
         or any lead in leads { lead.branch == done }
     }
 
-    if branch.winning_swaps(lowest_twins) >= count { continue }
+    is_needed = must_go_on and leads.is_empty() and at == branches.size - 1
+    if not is_needed and branch.winning_swaps(lowest_twins) >= count { continue }
     leads.push(Lead { bound: @bound(request, sources, branch), branch })
   }
 
@@ -153,6 +176,11 @@ fn Host.extensions(self, guest: Guest, branch: Branch) -> List<Branch> {
     }
   }
 
+  claim if @has_a_placement(guest, branch) {
+    (every longer in result { @has_a_placement(guest, longer) })
+      and (result.size > 0 or branch.cores >= guest.cpus)
+  }
+
   var extensions = List<Branch>(), later_cores: i128 = 0
   for node in reverse branch.next_node()..@nodes.size {
     invariant later_cores == @nodes[node..].sum(it => it.free_cores)
@@ -162,6 +190,11 @@ fn Host.extensions(self, guest: Guest, branch: Branch) -> List<Branch> {
       }
     }
 
+    invariant if @has_a_placement(guest, branch) {
+      every longer in extensions { @has_a_placement(guest, longer) }
+    }
+
+    invariant if branch.cores < guest.cpus <= branch.cores + later_cores { extensions.size > 0 }
     invariant extensions.sum(longer => @set_count(longer)) < 1 << (@nodes.size - node)
 
     free = @nodes[node].free_cores
