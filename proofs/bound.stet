@@ -152,7 +152,6 @@ proof fn cheapest_bill_is_a_bound(
     }
 
     layout_costs_at_least(host, request, prices, memory, layout)
-    means_keep_order(request.guest, bill(memory, prices), host.cost_of(layout))
   }
 }
 

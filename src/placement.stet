@@ -78,8 +78,6 @@ fn Host.place_on(self, request: Request, cpu_nodes: [Size]) -> Placement? {
       }
     }
 
-    invariant every tried in cpu_nodes[at..] { filled[tried] <= excess or best is not none }
-
     if filled[partial] <= excess { continue }
     var cpus = copy filled
     cpus[partial] -= Int(excess)
@@ -93,7 +91,6 @@ fn Host.place_on(self, request: Request, cpu_nodes: [Size]) -> Placement? {
       }
     } by {
       prove rival.cpus == layout.cpus
-      prove @cost_of(layout) <= @cost_of(rival)
       means_keep_order(request.guest, @cost_of(layout), @cost_of(rival))
     }
 

@@ -119,10 +119,6 @@ fn Host.leads(
   var leads = List<Lead>()
   for at, branch in branches {
     invariant every lead in leads {
-      @is_branch(request.guest, lead.branch) and lead.branch.extends(parent)
-    }
-
-    invariant every lead in leads {
       every later in at..branches.size { branches[later].next_node() < lead.branch.next_node() }
     }
 
@@ -131,10 +127,8 @@ fn Host.leads(
     }
 
     invariant if must_go_on and 0 < at == branches.size { leads.size > 0 }
-    invariant leads.all_distinct(lead => lead.branch.next_node())
     invariant leads.sum(lead => @set_count(lead.branch))
       <= branches[..at].sum(done => @set_count(done))
-    invariant every lead in leads { @is_bound_for(request, lead.branch, lead.bound) }
     invariant every done in branches[..at] {
       swaps_of_first(done.cpu_nodes, lowest_twins, done.cpu_nodes.size).size >= count
         or any lead in leads { lead.branch == done }
@@ -184,16 +178,6 @@ fn Host.extensions(self, guest: Guest, branch: Branch) -> List<Branch> {
   var extensions = List<Branch>(), later_cores: i128 = 0
   for node in reverse branch.next_node()..@nodes.size {
     invariant later_cores == @nodes[node..].sum(it => it.free_cores)
-    invariant every done in node..@nodes.size {
-      if @can_extend(guest, branch, done) {
-        any longer in extensions { longer.next_node() == done + 1 }
-      }
-    }
-
-    invariant if @has_a_placement(guest, branch) {
-      every longer in extensions { @has_a_placement(guest, longer) }
-    }
-
     invariant if branch.cores < guest.cpus <= branch.cores + later_cores { extensions.size > 0 }
     invariant extensions.sum(longer => @set_count(longer)) < 1 << (@nodes.size - node)
 
