@@ -147,8 +147,9 @@ longer arguments. They hold for every host and guest, whatever its size.
 - No node is `:not_tried`.
 
 The compiler also checks that `place` doesn't use the marked call, and that no other public function
-goes round those two to reach the search. Given values that are in range, no index is out of bounds
-and nothing overflows.
+goes round those two to reach the search or the code that hands out memory. It wouldn't stop a new
+function in this package from building a placement by hand. Given values that are in range, no index
+is out of bounds and nothing overflows.
 
 ## What's checked as it runs
 

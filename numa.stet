@@ -20,8 +20,10 @@ part proofs/twins
 part proofs/search
 part proofs/best
 
-// Any new way to get a placement has to go through one of the two calls, and so keeps their rules.
+// Only the two calls may search or hand out memory, so a new function can't borrow the code that
+// overcommits and leave off the mark.
 claim never uses Host.place_on except [Host.place, Host.place_overcommitted]
+claim never uses Host.buy_memory except [Host.place, Host.place_overcommitted]
 
 pub type Positive = Int where it >= 1
 
