@@ -59,7 +59,8 @@ demo/main.stet is a small scheduler that places one guest after another. Build i
 ## Scores
 
 Lower is better. Each CPU is taken to use all of the guest's memory evenly, and a score has two
-parts, in millionths of a unit of distance, rounded down.
+parts, in millionths of a unit of distance. The total and `distance` are rounded down, as is each
+node's `b / (1 + b)` below. `load` is the rest of the total, so it may be rounded either way.
 
 - `distance` is the mean distance from a CPU to the memory.
 - `load` is the mean busyness of the CPUs' nodes. A node's busyness `b` is its load times the
@@ -161,6 +162,6 @@ Only the ranges of the whole numbers that you pass in, where you build them.
   opt-outs or keep the call to another module. test/marked_call.sh has the compiler judge each.
 - Which of two equally good layouts on the same nodes is chosen. NOTES.md has the rules, and they're
   compared with trying every layout on small hosts.
-- Which error a bad host or layout gets, the wording of the reasons, the default weights and
+- Which error a bad host or layout gets, the wording of errors and reasons, the default weights and
   options, and adding and scaling loads.
 - That the search skips enough to finish on large hosts, for a few of up to 1,024 nodes.

@@ -1,4 +1,4 @@
-import numa { Host, Load, Node }
+import numa { Host, HostError, Load, Node }
 
 const node = Node { free_cores: 4, free_memory: 16 }
 
@@ -22,4 +22,12 @@ test "a load or a weight that's negative, too large or not a number is refused" 
   load = each(Load { cpu: bad }, Load { memory: bad }, Load { bandwidth: bad })
   expect Host.new([node, Node { ..node, load }], [[10, 20], [20, 10]]) fails :bad_load(1)
   expect Host.new([node], [[10]], weights: load) fails :bad_weights
+}
+
+test "a host's errors say what's wrong" {
+  expect "{HostError.no_nodes}" == "a host needs at least one node"
+  expect "{HostError.distances_not_square}"
+    == "the distances need one row and one column for each node"
+  expect "{HostError.bad_load(3)}" == "each part of node 3's load must be from 0 to 1000"
+  expect "{HostError.bad_weights}" == "each weight must be from 0 to 1000"
 }

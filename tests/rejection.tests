@@ -1,4 +1,4 @@
-import numa { Guest, Options, Ranking, Shortfall }
+import numa { Guest, Options, Ranking, Reason, Shortfall }
 import ./samples { node, row_of }
 
 fn reasons(ranking: Ranking) -> List<Text> {
@@ -25,4 +25,8 @@ test "a host that's too small says what it lacks" {
   expect ranking.placements.is_empty() and ranking.rejections.size == 2
   expect ranking.rejections[1].reason == :host_too_small(Shortfall { cores: 1, memory: 3 })
   expect reasons(ranking)[0] == "0: the whole host is short of 1 core and 3 units of memory"
+}
+
+test "a node that wasn't tried says so" {
+  expect "{Reason.not_tried}" == "the search stopped before trying it"
 }

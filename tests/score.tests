@@ -1,4 +1,4 @@
-import numa { Cores, Host, Layout, Load, Memory, Node }
+import numa { Cores, Host, Layout, LayoutError, Load, Memory, Node }
 import ./samples { Few, SampleHost, node, row_of }
 
 test "the distance is the mean over every CPU and all of the memory" {
@@ -23,6 +23,12 @@ test "the load counts in full for the CPUs, and a little for the memory" {
 
   busy_memory = host.score(Layout { cpus: [0, 2], memory: [8, 0] })
   expect busy_memory.distance == 20 and busy_memory.load == 0.4
+}
+
+test "the total and the distance are rounded down, and the load is the rest" {
+  host = Host.new([node(2, 0, cpu_load: 0.1), node(1, 1)], [[10, 10], [20, 20]])
+  score = host.score(Layout { cpus: [2, 1], memory: [0, 1] })
+  expect score.total == 14 and score.distance == 13.333333 and score.load == 0.666667
 }
 
 test "the weights choose which loads matter" {
@@ -81,6 +87,14 @@ test "a layout has to match the host and hold a guest" {
   expect host.score(Layout { cpus: [65_535, 1], memory: [1, 0] }) fails :bad_cpu_total
   expect host.score(Layout { cpus: [1, 0], memory: [0, 0] }) fails :bad_memory_total
   expect host.score(Layout { cpus: [1, 0], memory: [1 << 56, 1] }) fails :bad_memory_total
+}
+
+test "a layout's errors say what's wrong" {
+  expect "{LayoutError.wrong_node_count}"
+    == "a layout needs one CPU count and one memory size for each node"
+  expect "{LayoutError.bad_cpu_total}" == "a layout's CPUs must add up to between 1 and 65535"
+  expect "{LayoutError.bad_memory_total}"
+    == "a layout's memory must add up to between 1 and 72057594037927936"
 }
 
 test "the largest numbers don't overflow" {
