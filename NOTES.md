@@ -13,6 +13,16 @@
   the CPUs, lowest first, as words are compared in a dictionary. Only layouts that fill all but
   one of their nodes take part. One that leaves cores free on two nodes never scores better than
   the best of those, but it can tie, as `[0, 1, 2]` may with `[0, 2]`, and it's never offered.
+- **Should such a layout be offered as an alternative?** It can score better than the second or
+  third placement, as three CPUs on one idle node and one on the next may beat a busy node. We
+  leave it out, since the alternatives would mostly be the best placement with one CPU moved.
+- **How large a host has to be ranked quickly?** The spec gives no size. By default the search is
+  exact, and its time can grow exponentially with the host. `max_steps` bounds its steps and not its
+  time, so on 1,024 nodes a wide guest takes minutes even with 0. A default limit, or a cruder way
+  to the first placement, would be quicker, but would give worse placements.
+- **Should a load that's barely below zero be taken as zero?** A scheduler that subtracts the loads
+  of guests that leave can get one from rounding, as `0.3 - 0.1 - 0.2` does. We refuse that host
+  with `:bad_load`, like any other that has a negative load.
 
 ## Rules that must always hold
 

@@ -88,7 +88,8 @@ Each node that no placement in the ranking uses is rejected.
 **On a host of more than about 16 nodes, set `max_steps`.** The search is exact, so its time can
 grow exponentially when a guest spans many nodes. `Options { max_steps: 1_000 }` stops it after that
 many sets of nodes. You still get a placement if the guest fits, and `is_cut_short` says that there
-may be better ones. We measured these times, most with bench/main.stet:
+may be better ones. It isn't a time limit, since a step costs more on a larger host. We measured
+these times, most with bench/main.stet:
 
 | Host | Guest | Time |
 |-|-|-|
@@ -97,6 +98,9 @@ may be better ones. We measured these times, most with bench/main.stet:
 | 32 or 64 nodes, with near ties or patternless distances | 8 nodes' worth | 8 s or far more, but under 0.3 s with 1,000 steps |
 | 1,024 nodes | fits on any node | about 1 s |
 | 1,024 nodes | 32 nodes' worth | 30 s with 1,000 steps |
+| 1,024 nodes | 128 or 512 nodes' worth | 75 s or over 6 minutes, even with 0 steps |
+
+`count` is meant to be small. Asking for all 184,756 placements on 20 nodes took 38 s.
 
 ## Overcommitting memory
 

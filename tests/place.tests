@@ -54,6 +54,14 @@ test "CPUs aren't spread over an extra node just to win a tie" {
   expect host.score(Layout { cpus: [1, 1, 2], memory: [0, 0, 1] }) == best.score
 }
 
+test "CPUs aren't spread over nodes that could each hold them, even to beat an alternative" {
+  host = row_of([node(4, 8), node(4, 8), node(4, 8, cpu_load: 1.0)])
+  ranking = host.place(Guest { cpus: 4, memory: 8 })
+  expect cpu_nodes(ranking) == [[0], [1], [2]]
+  spread = host.score(Layout { cpus: [3, 1, 0], memory: [8, 0, 0] })
+  expect spread.total < ranking.placements[2].score.total
+}
+
 test "a guest can take all that's free, and no more" {
   host = row_of([node(3, 5), node(2, -4), node(0, 2)])
   whole = host.place(Guest { cpus: 5, memory: 7 })
