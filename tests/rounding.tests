@@ -1,7 +1,9 @@
 // Loads that rounding left just below zero.
 
-import numa { Guest, Host, Layout, Load, Node }
-import ./samples { node, row_of }
+import arrays
+import numa { Guest, Host, Layout, Load, Node, Options, default_weights }
+import random
+import ./samples { Few, SampleHost, node, row_of }
 
 const barely_negative: Load = Load {} - 0.000_001
 const heaviest: Load = Load {} + 1000
@@ -53,4 +55,66 @@ test "a weight that's below zero is refused, however small" {
   bad = each(-0.000_001, (0.0).nextafter(-1.0))
   weights = each(Load { cpu: bad }, Load { memory: bad }, Load { bandwidth: bad })
   expect Host.new([node(8, 32), node(8, 32)], [[10, 20], [20, 10]], weights) fails :bad_weights
+}
+
+// Replaces each part of the load that has a pick with the value that it picks.
+fn replace_parts(load: Load, picks: [Few?; 3], values: [F64; 5]) -> Load {
+  [cpu, memory, bandwidth] = arrays.map(picks, pick => pick.map(at => values[at]))
+  Load {
+    cpu: cpu else load.cpu,
+    memory: memory else load.memory,
+    bandwidth: bandwidth else load.bandwidth,
+  }
+}
+
+test "a host is ranked exactly as it would be with zeros in place of its negative loads" (
+  sample: SampleHost,
+  picks: [[Few?; 3]; 6],
+  cpus: Few,
+  memory: Few,
+  allowance: Few,
+  max_steps: Few?,
+) {
+  original = sample.host()
+  below_zero = [-0.0, -1e-17, -0.000_000_4, -0.000_000_6, -0.000_001]
+  var given = copy original.nodes, zeroed = copy original.nodes
+  for number, it in original.nodes {
+    given[number].load = replace_parts(it.load, picks[number], below_zero)
+    zeroed[number].load = replace_parts(it.load, picks[number], [0.0; 5])
+  }
+
+  weights = each(default_weights, heaviest)
+  host = Host.new(given, original.distances, weights)
+  expected = Host.new(zeroed, original.distances, weights)
+  guest = Guest { cpus: cpus + 1, memory: memory + 1 }
+  options = Options { max_steps: max_steps.map(steps => Size(steps)) }
+  expect host.nodes == given
+  expect host.place(guest, options) == expected.place(guest, options)
+  expect host.place_overcommitted(guest, allowance, options)
+    == expected.place_overcommitted(guest, allowance, options)
+}
+
+test "however guests come and go, a host that they've all left is ranked as an idle one" (
+  seed: u64,
+) {
+  var rng = random.new(seed)
+  idle = List.filled(4, node(8, 32))
+  var nodes = copy idle, running = List<(Int, Load)>(), arrivals = 0
+  while arrivals < 300 or not running.is_empty() {
+    if arrivals < 300 and (running.is_empty() or rng.below(2) == 0) {
+      number = rng.below(nodes.size)
+      load = Load { cpu: rng.float(), memory: rng.float(), bandwidth: rng.float() }
+      nodes[number].load += load
+      running.push((number, load))
+      arrivals += 1
+    } else {
+      (number, load) = running.swap_remove(rng.below(running.size))
+      nodes[number].load -= load
+    }
+
+    expect row_of(nodes).nodes == nodes
+  }
+
+  guest = Guest { cpus: 4, memory: 16 }
+  expect row_of(nodes).place(guest) == row_of(idle).place(guest)
 }
