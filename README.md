@@ -48,13 +48,18 @@ demo/main.stet is a small scheduler that places one guest after another. Build i
 | `host.place_overcommitted(guest, allowance, options)` | The same, but a node's free memory may fall to `allowance` below zero. |
 | `host.score(layout)` | Scores a layout of your own, whether or not it would fit. |
 
-- A node's number is its position in the list. `distances[a][b]` is from a CPU on a to memory on b.
+- A host has at least one node, and a distance for each pair. A node's number is its position in the
+  list, and `distances[a][b]` is from a CPU on a to memory on b.
 - Memory is in any one unit that you like. Free memory is negative on a node that's overcommitted.
 - A `Load` has `cpu`, `memory` and `bandwidth`, where 0 is idle and 1 is saturated. Loads can be
-  added and scaled, as in `past * 0.8 + latest * 0.2`.
-- So that scores are exact, cores and distances go up to 65,535, memory to 2^56, and each load and
-  weight to 1,000. A guest needs at least one CPU and one unit of memory. A whole number that's out
-  of range panics where you build the value, so test one from outside with, say, `Cores.of(n)`.
+  added, subtracted and scaled, as in `past * 0.8 + latest * 0.2`.
+- Each part of a node's load must be from -0.000001 to 1,000, and each weight from 0 to 1,000. A part
+  that's below zero, as rounding can leave it when a guest's load is subtracted, counts as exactly
+  zero and takes nothing off the other parts. `host.nodes` still shows it as you gave it.
+- So that scores are exact, cores and distances go from 0 to 65,535, and memory up to 2^56, which is
+  also how far below zero free memory may be. A guest needs at least one CPU and one unit of memory.
+  A whole number that's out of range panics where you build the value, so test one from outside
+  with, say, `Cores.of(n)`.
 
 ## Scores
 
@@ -118,9 +123,12 @@ longer arguments. They hold for every host and guest, whatever its size.
 **Hosts and scores**
 
 - `Host.new` accepts exactly the descriptions that have a node, square distances, and loads and
-  weights in range. It keeps the nodes and distances as given.
-- A node's busyness is its load times the weights, to the nearest millionth. The proof allows 0.51
-  of a millionth, which leaves room for the rounding of floats.
+  weights within the limits above. It keeps the nodes and distances as given.
+- A node's busyness is its load times the weights, to the nearest millionth, with zero for any part
+  that's below zero. The proof allows 0.51 of a millionth, which leaves room for the rounding of
+  floats.
+- On a host whose loads are barely below zero, every layout scores exactly as it would with zeros in
+  their place.
 - A score is never negative, its parts add up to its total, and it follows the formula above.
 - Moving memory to a node whose mean distance from the guest's CPUs is lower never raises the score.
 
@@ -166,6 +174,8 @@ Only the ranges of the whole numbers that you pass in, where you build them.
   opt-outs or keep the call to another module. test/marked_call.sh has the compiler judge each.
 - Which of two equally good layouts on the same nodes is chosen. NOTES.md has the rules, and they're
   compared with trying every layout on small hosts.
+- That a host whose loads are barely below zero gets the very same ranking as it would with zeros,
+  from either call and even if it's cut short. The two are compared on small hosts.
 - Which error a bad host or layout gets, the wording of errors and reasons, the default weights and
-  options, and adding and scaling loads.
+  options, and adding, subtracting and scaling loads.
 - That the search skips enough to finish on large hosts, for a few of up to 1,024 nodes.

@@ -42,6 +42,7 @@ HostError is Shown {
 }
 
 // The weights say what each quantity of a load costs when it's saturated, in units of distance.
+// A part of a node's load that's below zero by no more than 0.000001 counts as zero.
 pub fn Host.new(nodes: [Node], distances: [List<Distance>], weights: Load = default_weights) -> Host
     fails HostError {
   claim never panics
@@ -61,8 +62,9 @@ pub fn Host.new(nodes: [Node], distances: [List<Distance>], weights: Load = defa
 
   var load_costs = List<LoadCost>()
   for number, node in nodes {
-    if not node.load.is_in_range() { fail :bad_load(number) }
-    load_costs.push(node.load.cost(weights))
+    load = node.load.without_rounding_error()
+    if not load.is_in_range() { fail :bad_load(number) }
+    load_costs.push(load.cost(weights))
   }
 
   Host { nodes, distances, load_costs }

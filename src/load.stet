@@ -9,6 +9,9 @@ const millionths = 1_000_000
 const max_quantity = 1_000
 const max_load_cost = 3 * max_quantity * max_quantity * millionths
 
+// How far below zero a load's quantity may be, since adding and subtracting loads rounds them.
+const max_rounding_error = 0.000_001
+
 type LoadCost = Int where 0 <= it <= max_load_cost
 
 // How much of a node's CPU time, memory and memory bandwidth is in use. 0 is idle, 1 is saturated
@@ -29,6 +32,19 @@ pub fn Load.times(self, other: Load) -> Load {
 // What each quantity costs when it's saturated, in units of distance. Firmware calls a node's own
 // memory 10 away and a neighbor's about 20, so with these a half-busy node costs as much as a hop.
 pub const default_weights: Load = Load { cpu: 10.0, memory: 4.0, bandwidth: 6.0 }
+
+// Puts zero in place of each quantity that's just below it. Any other stays, in range or not.
+fn Load.without_rounding_error(self) -> Load {
+  Load {
+    cpu: zero_if_just_below(@cpu),
+    memory: zero_if_just_below(@memory),
+    bandwidth: zero_if_just_below(@bandwidth),
+  }
+}
+
+fn zero_if_just_below(quantity: F64) -> F64 {
+  if -max_rounding_error <= quantity < 0.0 { 0.0 } else { quantity }
+}
 
 // This is false if any quantity is NaN.
 fn Load.is_in_range(self) -> Bool {

@@ -56,6 +56,13 @@ pub proof fn barely_negative_loads_score_as_zeros(
   claim Host.new(nodes, distances, weights).score(layout)
     == Host.new(nodes.map(node => Node { ..node, load: zeroed(node.load) }), distances, weights)
       .score(layout)
+
+  zeroed_nodes = nodes.map(node => Node { ..node, load: zeroed(node.load) })
+  prove describes_a_host(zeroed_nodes, distances, weights)
+  host = Host.new(nodes, distances, weights)
+  zeroed_host = Host.new(zeroed_nodes, distances, weights)
+  prove host.load_costs == zeroed_host.load_costs
+  prove host.cost_of(layout) == zeroed_host.cost_of(layout)
 }
 
 pub spec fn describes_a_host(nodes: [Node], distances: [List<Distance>], weights: Load) -> Bool {
@@ -70,10 +77,15 @@ spec fn has_parts_between(load: Load, low: F64, high: F64) -> Bool {
   low <= load.cpu <= high and low <= load.memory <= high and low <= load.bandwidth <= high
 }
 
-// The busyness that the scores use for each node comes from that node's load and these weights.
+// The busyness that the scores use for each node comes from that node's load and these weights,
+// and from nothing else.
 pub spec fn Host.is_weighed_by(self, weights: Load) -> Bool {
   every number, node in @nodes {
-    is_busyness_of(zeroed(node.load), weights, @load_costs[number])
+    load = zeroed(node.load)
+    is_busyness_of(load, weights, @load_costs[number])
+      and load.is_in_range()
+      and weights.is_in_range()
+      and @load_costs[number] == load.cost(weights)
   }
 }
 
