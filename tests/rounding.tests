@@ -1,6 +1,5 @@
 // Loads that rounding left just below zero.
 
-import arrays
 import numa { Guest, Host, Layout, Load, Node, Options, default_weights }
 import random
 import ./samples { Few, SampleHost, node, row_of }
@@ -59,11 +58,11 @@ test "a weight that's below zero is refused, however small" {
 
 // Replaces each part of the load that has a pick with the value that it picks.
 fn replace_parts(load: Load, picks: [Few?; 3], values: [F64; 5]) -> Load {
-  [cpu, memory, bandwidth] = arrays.map(picks, pick => pick.map(at => values[at]))
+  parts = picks.map(pick => pick.map(at => values[at]))
   Load {
-    cpu: cpu else load.cpu,
-    memory: memory else load.memory,
-    bandwidth: bandwidth else load.bandwidth,
+    cpu: parts[0] else load.cpu,
+    memory: parts[1] else load.memory,
+    bandwidth: parts[2] else load.bandwidth,
   }
 }
 
