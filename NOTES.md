@@ -9,18 +9,25 @@ None.
 1. No node is given more CPUs than it has free cores. Unless I make the marked call, no node is
    given more memory than it has free.
 2. The marked call overcommits a node by no more than I allowed, and tells me by how much.
-3. A placement holds my whole guest, and if the host has room for the guest, I get a placement.
+3. A placement holds my whole guest. Without cells, I get a placement if the host has room for the
+   guest. In cells, I get one exactly when enough nodes can each hold a cell.
 4. A score is never negative, and its parts add up to it.
 5. Moving some memory to a node that's closer to the guest's CPUs never raises the score.
 6. The ranking is in order of score, ties go to the lowest node numbers, and no set of nodes comes
    twice. Unless I cut the search short, nothing scores better than its first placement, and no
-   alternative that belongs in it is missing.
+   alternative that belongs in it is missing. In cells, that's among all the sets of that many nodes
+   that can each hold a cell.
 7. Every node is either used by a placement that I'm given, or rejected with a true reason.
 8. The search ends. It's only cut short if I set `max_steps`, and then only once it has taken them.
    It never takes more than those, or one more than the host has nodes if that's more.
 9. A host is accepted exactly when its description is within the limits that README.md gives.
 10. A host whose loads are barely below zero is ranked and scored exactly as it would be with zeros
     in their place.
+11. In a placement in cells, every node that's used has the same number of CPUs and the same amount
+    of memory. There are as many cells as I asked for, or the fewest that fit, whatever `max_steps`
+    is.
+12. A number of cells that doesn't divide the CPUs, or else the memory, is an error that says which,
+    whatever the host. It's never a panic.
 
 ## Other rules
 
@@ -32,9 +39,9 @@ None.
   the smallest step in distance, so that rule 5 holds even for a move to a busier node.
 - "Closer" means a lower mean distance over all of the guest's CPUs.
 - Ties compare the nodes that run the CPUs, lowest first, as words are compared in a dictionary.
-- `place` and the marked call offer only packed layouts, which take all the free cores of all but
-  one of their CPUs' nodes. That's so even where another layout would tie, as `[0, 1, 2]` may with
-  `[0, 2]`, or would beat the second or third placement.
+- Without cells, `place` and the marked call offer only packed layouts, which take all the free
+  cores of all but one of their CPUs' nodes. That's so even where another layout would tie, as
+  `[0, 1, 2]` may with `[0, 2]`, or would beat the second or third placement.
 - The search is exact unless I set `max_steps`, which bounds steps and not time. There's no default
   limit, and it needn't be quick on hundreds of nodes.
 - Within one placement, memory that's equally good is taken from the lowest node first, but free
@@ -48,3 +55,12 @@ None.
 - A node's busyness is rounded to the nearest millionth, so loads that differ by less may tie.
 - Each set of nodes that the search looks at counts against `max_steps`, including the empty set
   that it starts from and sets that are too small for the guest.
+- The fewest cells that fit is the smallest number that divides both the CPUs and the memory, and
+  for which enough nodes can each hold a cell. In the marked call that counts the allowance, so it
+  may overcommit a few cells where more would fit in free memory. If no number fits, the answer is
+  that for the largest that divides both and isn't above the number of nodes.
+- In cells, an unused node gets the first of these reasons that's true: the whole host is too small,
+  the node is full, it can't hold a cell, too few nodes can, or it's outranked. A search that was
+  cut short never says that a node is outranked, only that it stopped first.
+- What a node lacks for a cell is counted as it is for a whole guest. A node that's overcommitted
+  beyond the allowance has no memory to give, so it lacks the cell's memory and no more.
