@@ -11,6 +11,7 @@ part src/placement
 part src/search
 part src/bound
 part src/twins
+part src/cells
 part src/rejection
 part src/rules
 part proofs/sums
@@ -23,6 +24,7 @@ part proofs/best
 // Only the two calls may search or hand out memory, so a new function can't borrow the code that
 // overcommits and leave off the mark.
 claim never uses Host.place_on except [Host.place, Host.place_overcommitted]
+claim never uses Host.place_cells_on except [Host.place, Host.place_overcommitted]
 claim never uses Host.buy_memory except [Host.place, Host.place_overcommitted]
 
 pub type Positive = Int where it >= 1
@@ -30,35 +32,55 @@ pub type Positive = Int where it >= 1
 // `count` is the most placements to return. An exact search can take very long if a guest spans
 // many nodes of a large host. With `max_steps`, it stops after trying that many sets of nodes, or
 // at its first placement if that's later. That takes at most one step more than there are nodes.
-pub data Options { count: Positive = 3, max_steps: Size? = none }
+// With `cells`, each node that's used gets an equal share of the guest's CPUs and of its memory.
+pub data Options { count: Positive = 3, max_steps: Size? = none, cells: Cells? = none }
 
-// The placements are best first, and there are none only if the host has no room for the guest.
-// Each node that none of them uses has a rejection, in order of node number. If `max_steps`
-// stopped the search, `is_cut_short` is true, and there may be more or better placements.
+// The placements are best first, and there are none only if the host has no room for the guest or
+// its cells. Each node that none of them uses has a rejection, in order of node number. If
+// `max_steps` stopped the search, `is_cut_short` is true, and there may be more or better ones.
 pub data Ranking { placements: List<Placement>, rejections: List<Rejection>, is_cut_short: Bool }
 
-// Ranks the ways to place a guest within each node's free cores and free memory.
-pub fn Host.place(self, guest: Guest, options: Options = Options {}) -> Ranking uses nothing {
-  claim every placement in result.placements {
-    @is_placement_of(guest, placement)
-      and @stays_within(placement.layout, 0)
-      and every excess in placement.overcommit { excess == 0 }
+// Ranks the ways to place a guest within each node's free cores and free memory. It only fails if
+// `options` gives a number of cells that doesn't divide the guest.
+pub fn Host.place(self, guest: Guest, options: Options = Options {}) -> Ranking fails CellError
+    uses nothing {
+  claim if options.cells is none { succeeds }
+  claim if succeeds {
+    every placement in result.placements {
+      @is_placement_of(guest, placement)
+        and @stays_within(placement.layout, 0)
+        and every excess in placement.overcommit { excess == 0 }
+    }
   }
 
-  claim is_in_rank_order(result.placements) and result.placements.size <= options.count
-  claim result.placements.is_empty() == not has_room(@nodes, guest, 0)
-  claim every placement in result.placements { @is_best_on_its_nodes(guest, 0, placement) }
-  claim result.is_cut_short or @leaves_nothing_out(guest, 0, options.count, result.placements)
-  claim result.is_cut_short or @starts_with_the_best(guest, 0, result.placements)
-  claim @explains(guest, 0, result.placements, result.rejections)
-  claim result.is_cut_short or has_tried_all(result.rejections)
+  claim if succeeds {
+    is_in_rank_order(result.placements) and result.placements.size <= options.count
+  }
+
+  claim if succeeds and options.cells is none {
+    result.placements.is_empty() == not has_room(@nodes, guest, 0)
+      and (every placement in result.placements { @is_best_on_its_nodes(guest, 0, placement) })
+      and (result.is_cut_short or @leaves_nothing_out(guest, 0, options.count, result.placements))
+      and (result.is_cut_short or @starts_with_the_best(guest, 0, result.placements))
+      and @explains(guest, 0, result.placements, result.rejections)
+  }
+
+  claim if succeeds { result.is_cut_short or has_tried_all(result.rejections) }
   claim before Host.place_on { may_take_a_step(options) }
   claim @keeps_to_its_steps(options)
-  claim if result.is_cut_short { has_used_its_steps(options) }
+  claim if succeeds and result.is_cut_short { has_used_its_steps(options) }
   claim never panics
   claim terminates
 
-  @rank(Request { guest, allowance: 0 }, options)
+  cells = options.cells else return @rank(Request { guest, allowance: 0 }, options)
+  @rank_in_cells(
+    guest,
+    0,
+    match cells {
+      :exactly(count) => guest.split(count)
+    },
+    options,
+  )
 }
 
 // Ranks placements as `place` does, but lets each node's free memory fall as far as `allowance`
@@ -69,32 +91,51 @@ pub restricted fn Host.place_overcommitted(
   guest: Guest,
   allowance: Memory,
   options: Options = Options {},
-) -> Ranking {
+) -> Ranking fails CellError {
   weakens "A node may be given more memory than it has free."
 
-  claim every placement in result.placements {
-    @is_placement_of(guest, placement) and @stays_within(placement.layout, allowance)
+  claim if options.cells is none { succeeds }
+  claim if succeeds {
+    every placement in result.placements {
+      @is_placement_of(guest, placement) and @stays_within(placement.layout, allowance)
+    }
   }
 
-  claim is_in_rank_order(result.placements) and result.placements.size <= options.count
-  claim result.placements.is_empty() == not has_room(@nodes, guest, allowance)
-  claim every placement in result.placements { @is_best_on_its_nodes(guest, allowance, placement) }
-  claim result.is_cut_short
-    or @leaves_nothing_out(guest, allowance, options.count, result.placements)
-  claim result.is_cut_short or @starts_with_the_best(guest, allowance, result.placements)
-  claim @explains(guest, allowance, result.placements, result.rejections)
-  claim result.is_cut_short or has_tried_all(result.rejections)
+  claim if succeeds {
+    is_in_rank_order(result.placements) and result.placements.size <= options.count
+  }
+
+  claim if succeeds and options.cells is none {
+    result.placements.is_empty() == not has_room(@nodes, guest, allowance)
+      and (every placement in result.placements {
+        @is_best_on_its_nodes(guest, allowance, placement)
+      })
+      and (result.is_cut_short
+        or @leaves_nothing_out(guest, allowance, options.count, result.placements))
+      and (result.is_cut_short or @starts_with_the_best(guest, allowance, result.placements))
+      and @explains(guest, allowance, result.placements, result.rejections)
+  }
+
+  claim if succeeds { result.is_cut_short or has_tried_all(result.rejections) }
   claim before Host.place_on { may_take_a_step(options) }
   claim @keeps_to_its_steps(options)
-  claim if result.is_cut_short { has_used_its_steps(options) }
+  claim if succeeds and result.is_cut_short { has_used_its_steps(options) }
   claim never panics
   claim terminates
 
-  @rank(Request { guest, allowance }, options)
+  cells = options.cells else return @rank(Request { guest, allowance }, options)
+  @rank_in_cells(
+    guest,
+    allowance,
+    match cells {
+      :exactly(count) => guest.split(count)
+    },
+    options,
+  )
 }
 
-// A guest, and how far below zero it may take a node's free memory.
-data Request { guest: Guest, allowance: Memory }
+// A guest, how far below zero it may take a node's free memory, and its cells if it has any.
+data Request { guest: Guest, allowance: Memory, split: Split? = none }
 
 fn Host.rank(self, request: Request, options: Options) -> Ranking {
   claim every placement in result.placements { @satisfies(request, placement) }
@@ -117,9 +158,7 @@ fn Host.rank(self, request: Request, options: Options) -> Ranking {
   if shortfall(@nodes, request) is some(lacking) {
     prove every layout: Layout { not @fits(request.guest, request.allowance, layout) }
 
-    reason = Reason.host_too_small(lacking)
-    rejections = List.filled_by(@nodes.size, node => Rejection { node, reason })
-    return Ranking { placements: [], rejections, is_cut_short: false }
+    return @too_small(lacking)
   }
 
   (placements, is_cut_short) = @search(request, options)

@@ -17,6 +17,7 @@ Placement is Equal
 // is, it's cheapest to fill the cheapest nodes first, so some best placement always has this form.
 //
 // Returns none if the nodes have too few cores, or so many that filling would leave one unused.
+// A guest in cells has only one layout on these nodes, so there's nothing to choose.
 fn Host.place_on(self, request: Request, cpu_nodes: [Size]) -> Placement? {
   proved require has_room(@nodes, request.guest, request.allowance) and @is_node_set(cpu_nodes)
   claim if result is some(placement) {
@@ -36,6 +37,8 @@ fn Host.place_on(self, request: Request, cpu_nodes: [Size]) -> Placement? {
       result is not none
     }
   }
+
+  if request.split is some(split) { return @place_cells_on(request.guest, split, cpu_nodes) }
 
   var filled = List<Cores>.filled(@nodes.size, 0)
   for at, node in cpu_nodes {

@@ -15,8 +15,16 @@ pub type Reason =
   | outranked(Score)
   // The node could hold the whole guest, but `max_steps` stopped the search before it was tried.
   | not_tried
+  // The node can't hold one cell. This and the reasons below are only given for a guest in cells.
+  | too_small_for_cell(Shortfall)
+  // The node could hold a cell, but this many more nodes would have to as well.
+  | too_few_nodes(Positive)
+  // The node could hold a cell, but every set of nodes that has it ranks behind all the placements.
+  | cell_outranked
+  // The node could hold a cell, but `max_steps` stopped the search, so it may not be outranked.
+  | cell_not_tried
 
-// How much more the guest needs. At least one of the two is above 0.
+// How much more the guest, or one cell, needs. At least one of the two is above 0.
 pub data Shortfall { cores: Cores, memory: Memory }
 
 Reason is Shown {
@@ -27,6 +35,11 @@ Reason is Shown {
       :too_small(lacking) => "it's short of {lacking} to hold the guest alone"
       :outranked(score) => "it would score {score.total}, and other placements rank higher"
       :not_tried => "the search stopped before trying it"
+      :too_small_for_cell(lacking) => "it's short of {lacking} to hold a cell"
+      :too_few_nodes(missing) =>
+        "it could hold a cell, but {missing.with_noun("more node is", "more nodes are")} needed"
+      :cell_outranked => "it could hold a cell, but other placements rank higher"
+      :cell_not_tried => "it could hold a cell, but the search stopped first"
     }
   }
 }
@@ -60,6 +73,13 @@ fn shortfall(nodes: [Node], request: Request) -> Shortfall? {
   if cores == 0 and memory == 0 { none } else { Shortfall { cores, memory } }
 }
 
+// The answer for a guest that all of the nodes together can't hold.
+fn Host.too_small(self, lacking: Shortfall) -> Ranking {
+  reason = Reason.host_too_small(lacking)
+  rejections = List.filled_by(@nodes.size, node => Rejection { node, reason })
+  Ranking { placements: [], rejections, is_cut_short: false }
+}
+
 fn Host.rejections(self, request: Request, placements: [Placement]) -> List<Rejection> {
   proved require has_room(@nodes, request.guest, request.allowance)
   proved require every placement in placements { @is_shaped_for(placement.layout) }
@@ -80,7 +100,7 @@ fn Host.reason_unused(self, request: Request, placements: [Placement], node: Siz
   proved require has_room(@nodes, request.guest, request.allowance) and node < @nodes.size
   claim @is_true_of(node, request.guest, request.allowance, placements, result)
 
-  if @nodes[node].free_cores == 0 and @nodes[node].room(request.allowance) == 0 { return :full }
+  if @nodes[node].is_full(request.allowance) { return :full }
   if shortfall([@nodes[node]], request) is some(lacking) { return :too_small(lacking) }
 
   var alone = Layout { cpus: List.filled(@nodes.size, 0), memory: List.filled(@nodes.size, 0) }
@@ -91,6 +111,25 @@ fn Host.reason_unused(self, request: Request, placements: [Placement], node: Siz
   is_outranked = placements.all(placement => placement.outranks(score.total, [node]))
   if is_outranked { :outranked(score) } else { :not_tried }
 }
+
+// `missing` is how many more nodes would have to be able to hold a cell.
+fn Node.reason_without_cell(
+  self,
+  cell: Guest,
+  allowance: Memory,
+  missing: Size,
+  is_cut_short: Bool,
+) -> Reason {
+  if @is_full(allowance) { return :full }
+  if shortfall([self], Request { guest: cell, allowance }) is some(lacking) {
+    return :too_small_for_cell(lacking)
+  }
+
+  if missing > 0 { return :too_few_nodes(missing) }
+  if is_cut_short { :cell_not_tried } else { :cell_outranked }
+}
+
+fn Node.is_full(self, allowance: Memory) -> Bool { @free_cores == 0 and @room(allowance) == 0 }
 
 fn Placement.uses_node(self, node: Size) -> Bool {
   proved require node < @layout.cpus.size and node < @layout.memory.size

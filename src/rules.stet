@@ -371,6 +371,7 @@ spec fn Host.is_true_of(
     :outranked(score) =>
       has_room([node], guest, allowance) and is_outranked and @is_score_of(alone, score)
     :not_tried => has_room([node], guest, allowance) and not is_outranked
+    :too_small_for_cell(_) | :too_few_nodes(_) | :cell_outranked | :cell_not_tried => false
   }
 }
 

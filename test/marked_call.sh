@@ -23,9 +23,9 @@ write_scheduler() {
   cat > scheduler/scheduler.stet <<END
 pub module
 
-import numa { Guest, Host, Ranking }
+import numa { CellError, Guest, Host, Ranking }
 
-pub fn rank(host: Host, guest: Guest) -> Ranking uses $1 { $2 }
+pub fn rank(host: Host, guest: Guest) -> Ranking fails CellError uses $1 { $2 }
 END
 }
 

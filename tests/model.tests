@@ -145,6 +145,7 @@ test "each node is used or has a true reason" (sample: SampleHost, request: Samp
         expect lacking == lack(guest, host.nodes.sum(node => Int(node.free_cores)), room.sum())
       }
       :not_tried => expect false
+      :too_small_for_cell(_) | :too_few_nodes(_) | :cell_outranked | :cell_not_tried => expect false
       :full => expect cores == 0 and memory == 0
       :too_small(lacking) => expect lacking == lack(guest, cores, memory) and cores + memory > 0
       :outranked(score) => {

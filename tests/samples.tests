@@ -15,6 +15,17 @@ pub fn row_of(nodes: [Node]) -> Host {
   Host.new(nodes, distances)
 }
 
+// Nodes in sockets of this size. A node is 10 from itself, 12 from its socket and 21 from the rest.
+pub fn sockets_of(size: Int, nodes: [Node]) -> Host {
+  distances = List.filled_by(nodes.size, from => {
+    List<Distance>.filled_by(nodes.size, to => {
+      if from == to { 10 } else if from / size == to / size { 12 } else { 21 }
+    })
+  })
+
+  Host.new(nodes, distances)
+}
+
 // The ranges are narrow so that ties, full nodes and overcommitted nodes are all common.
 pub type Few = Int where 0 <= it <= 4
 pub type SmallMemory = Int where -1 <= it <= 5

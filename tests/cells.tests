@@ -1,0 +1,123 @@
+import numa { CellError, Guest, Host, Layout, Options, Points, Ranking, Shortfall }
+import ./samples { node, sockets_of }
+
+fn in_cells(count: Int) -> Options { Options { cells: some(:exactly(count)) } }
+
+fn places(ranking: Ranking) -> List<(List<Size>, Points)> {
+  ranking.placements.map(placement => (placement.cpu_nodes, placement.score.total))
+}
+
+fn layouts(ranking: Ranking) -> List<Layout> { ranking.placements.map(it => it.layout) }
+
+fn reasons(ranking: Ranking) -> List<Text> {
+  ranking.rejections.map(rejection => "{rejection.node}: {rejection.reason}")
+}
+
+test "a wide guest gets equal cells, but only if it asks for them" {
+  host = sockets_of(1, [node(24, 256), node(24, 256)])
+  guest = Guest { cpus: 32, memory: 128 }
+  ranking = host.place(guest, in_cells(2))
+  expect layouts(ranking) == [Layout { cpus: [16, 16], memory: [64, 64] }]
+  expect places(ranking) == [([0, 1], 15.5)] and ranking.rejections.is_empty()
+
+  packed = host.place(guest)
+  expect layouts(packed) == [Layout { cpus: [24, 8], memory: [128, 0] }]
+  expect places(packed) == [([0, 1], 12.75)]
+}
+
+test "cells that are near each other, on idle nodes, rank higher" {
+  host = sockets_of(2, [node(8, 32, 1.0), node(8, 32), node(8, 32), node(8, 32)])
+  guest = Guest { cpus: 8, memory: 32 }
+  three = host.place(guest, in_cells(2))
+  expect places(three) == [([2, 3], 11), ([1, 2], 15.5), ([1, 3], 15.5)]
+  expect reasons(three) == ["0: it could hold a cell, but other placements rank higher"]
+
+  four = host.place(guest, Options { ..in_cells(2), count: 4 })
+  expect places(four) == places(three) + [([0, 1], 16.056818)] and four.rejections.is_empty()
+  expect four.placements[3].score.distance == 11 and four.placements[3].score.load == 5.056818
+}
+
+fn uneven_host() -> Host {
+  sockets_of(2, [node(8, 32), node(8, 10), node(0, 0), node(2, 64)])
+}
+
+test "each node says why the cells don't fit" {
+  ranking = uneven_host().place(Guest { cpus: 8, memory: 32 }, in_cells(2))
+  expect ranking.placements.is_empty()
+  expect reasons(ranking) == [
+    "0: it could hold a cell, but 1 more node is needed",
+    "1: it's short of 6 units of memory to hold a cell",
+    "2: it has no cores or memory to give",
+    "3: it's short of 2 cores to hold a cell",
+  ]
+}
+
+test "a host that's too small for the whole guest says so first" {
+  ranking = uneven_host().place(Guest { cpus: 20, memory: 32 }, in_cells(2))
+  expect ranking.placements.is_empty() and ranking.rejections.size == 4
+  expect ranking.rejections.all(
+    it => it.reason == :host_too_small(Shortfall { cores: 2, memory: 0 })
+  )
+}
+
+test "the marked call adds its allowance to what a cell may take" {
+  guest = Guest { cpus: 8, memory: 32 }
+  enough = uneven_host().place_overcommitted(guest, 6, in_cells(2))
+  expect layouts(enough) == [Layout { cpus: [4, 4, 0, 0], memory: [16, 16, 0, 0] }]
+  expect places(enough) == [([0, 1], 11)] and enough.placements[0].overcommit == [0, 6, 0, 0]
+  expect reasons(enough) == [
+    "2: it's short of 4 cores and 10 units of memory to hold a cell",
+    "3: it's short of 2 cores to hold a cell",
+  ]
+
+  too_little = uneven_host().place_overcommitted(guest, 5, in_cells(2))
+  expect too_little.placements.is_empty()
+  expect reasons(too_little)[1] == "1: it's short of 1 unit of memory to hold a cell"
+}
+
+fn even_host() -> Host { sockets_of(2, List.filled(4, node(6, 32))) }
+
+test "a number that doesn't divide the guest is an error, whatever the host" {
+  host = each(even_host(), sockets_of(1, [node(0, 0)]))
+  guest = Guest { cpus: 18, memory: 64 }
+  expect host.place(guest, in_cells(3)) fails :memory_does_not_divide
+  expect host.place_overcommitted(guest, 9, in_cells(3)) fails :memory_does_not_divide
+
+  options = in_cells(each(4, 5, 36, Int.max_value()))
+  expect host.place(guest, options) fails :cpus_do_not_divide
+  expect host.place_overcommitted(guest, 9, options) fails :cpus_do_not_divide
+}
+
+test "an error says what doesn't divide" {
+  expect "{CellError.cpus_do_not_divide}" == "the number of cells doesn't divide the guest's CPUs"
+  expect "{CellError.memory_does_not_divide}"
+    == "the number of cells doesn't divide the guest's memory"
+}
+
+test "more cells than nodes is no error" {
+  five = even_host().place(Guest { cpus: 10, memory: 30 }, in_cells(5))
+  expect five.placements.is_empty() and five.rejections.size == 4
+  expect five.rejections.all(rejection => rejection.reason == :too_few_nodes(1))
+
+  ten = even_host().place(Guest { cpus: 10, memory: 30 }, in_cells(10))
+  expect reasons(ten)[0] == "0: it could hold a cell, but 6 more nodes are needed"
+}
+
+test "one cell needs its cores and its memory on the same node" {
+  host = sockets_of(1, [node(8, 8), node(0, 64)])
+  guest = Guest { cpus: 4, memory: 16 }
+  ranking = host.place(guest, in_cells(1))
+  expect ranking.placements.is_empty()
+  expect reasons(ranking) == [
+    "0: it's short of 8 units of memory to hold a cell",
+    "1: it's short of 4 cores to hold a cell",
+  ]
+
+  expect layouts(host.place(guest)) == [Layout { cpus: [4, 0], memory: [8, 8] }]
+}
+
+test "a search that's cut short doesn't say that a node is outranked" {
+  ranking = even_host().place(Guest { cpus: 3, memory: 3 }, Options { ..in_cells(3), max_steps: 0 })
+  expect ranking.is_cut_short and places(ranking) == [([0, 1, 2], 15.333333)]
+  expect reasons(ranking) == ["3: it could hold a cell, but the search stopped first"]
+}
