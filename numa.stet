@@ -73,14 +73,7 @@ pub fn Host.place(self, guest: Guest, options: Options = Options {}) -> Ranking 
   claim terminates
 
   cells = options.cells else return @rank(Request { guest, allowance: 0 }, options)
-  @rank_in_cells(
-    guest,
-    0,
-    match cells {
-      :exactly(count) => guest.split(count)
-    },
-    options,
-  )
+  @rank_in_cells(guest, 0, @split(guest, 0, cells), options)
 }
 
 // Ranks placements as `place` does, but lets each node's free memory fall as far as `allowance`
@@ -124,14 +117,7 @@ pub restricted fn Host.place_overcommitted(
   claim terminates
 
   cells = options.cells else return @rank(Request { guest, allowance }, options)
-  @rank_in_cells(
-    guest,
-    allowance,
-    match cells {
-      :exactly(count) => guest.split(count)
-    },
-    options,
-  )
+  @rank_in_cells(guest, allowance, @split(guest, allowance, cells), options)
 }
 
 // A guest, how far below zero it may take a node's free memory, and its cells if it has any.

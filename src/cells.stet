@@ -2,7 +2,9 @@
 
 part of numa
 
-pub type Cells = exactly(Positive)
+// `fewest` is the smallest number that divides the guest, and for which enough nodes can each hold
+// a cell. If there's none, it's the largest that divides the guest and isn't above the node count.
+pub type Cells = exactly(Positive) | fewest
 
 pub type CellError = cpus_do_not_divide | memory_does_not_divide
 
@@ -18,10 +20,32 @@ CellError is Shown {
 // A guest as `count` cells, each of which needs what a guest the size of `cell` would.
 data Split { count: CpuCount, cell: Guest }
 
+fn Host.split(self, guest: Guest, allowance: Memory, cells: Cells) -> Split fails CellError {
+  match cells {
+    :exactly(count) => guest.split(count)
+    :fewest => @fewest_cells(guest, allowance)
+  }
+}
+
+fn Host.fewest_cells(self, guest: Guest, allowance: Memory) -> Split {
+  var split = Split { count: 1, cell: guest }
+  for count in 2..@nodes.size + 1 {
+    if @missing_nodes(split, allowance) == 0 { break }
+    split = guest.split(count) catch _ { continue }
+  }
+
+  split
+}
+
 fn Guest.split(self, count: Positive) -> Split fails CellError {
   if @cpus % count != 0 { fail :cpus_do_not_divide }
   if @memory % count != 0 { fail :memory_does_not_divide }
   Split { count, cell: Guest { cpus: @cpus / count, memory: @memory / count } }
+}
+
+// How many more nodes would have to be able to hold a cell.
+fn Host.missing_nodes(self, split: Split, allowance: Memory) -> Size {
+  max(split.count - @nodes.count(node => node.can_hold(split.cell, allowance)), 0)
 }
 
 fn Node.can_hold(self, cell: Guest, allowance: Memory) -> Bool {
@@ -38,7 +62,7 @@ fn Host.rank_in_cells(
   request = Request { guest, allowance, split }
   if shortfall(@nodes, request) is some(lacking) { return @too_small(lacking) }
 
-  missing = max(split.count - @nodes.count(node => node.can_hold(split.cell, allowance)), 0)
+  missing = @missing_nodes(split, allowance)
   var placements = List<Placement>(), is_cut_short = false
   if missing == 0 {
     (placements, is_cut_short) = @trimmed_to(split.cell, allowance).search(request, options)

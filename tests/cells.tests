@@ -1,6 +1,8 @@
 import numa { CellError, Guest, Host, Layout, Options, Points, Ranking, Shortfall }
 import ./samples { node, sockets_of }
 
+const fewest: Options = Options { cells: some(:fewest) }
+
 fn in_cells(count: Int) -> Options { Options { cells: some(:exactly(count)) } }
 
 fn places(ranking: Ranking) -> List<(List<Size>, Points)> {
@@ -16,7 +18,7 @@ fn reasons(ranking: Ranking) -> List<Text> {
 test "a wide guest gets equal cells, but only if it asks for them" {
   host = sockets_of(1, [node(24, 256), node(24, 256)])
   guest = Guest { cpus: 32, memory: 128 }
-  ranking = host.place(guest, in_cells(2))
+  ranking = host.place(guest, each(in_cells(2), fewest))
   expect layouts(ranking) == [Layout { cpus: [16, 16], memory: [64, 64] }]
   expect places(ranking) == [([0, 1], 15.5)] and ranking.rejections.is_empty()
 
@@ -76,6 +78,36 @@ test "the marked call adds its allowance to what a cell may take" {
 }
 
 fn even_host() -> Host { sockets_of(2, List.filled(4, node(6, 32))) }
+
+test "the fewest cells that fit divide both the CPUs and the memory" {
+  ranking = even_host().place(Guest { cpus: 18, memory: 48 }, fewest)
+  expect places(ranking) == [([0, 1, 2], 15.333333), ([0, 1, 3], 15.333333), ([0, 2, 3], 15.333333)]
+  expect layouts(ranking)[0] == Layout { cpus: [6, 6, 6, 0], memory: [16, 16, 16, 0] }
+}
+
+test "if no number of cells fits, the answer is that for the largest that divides" {
+  guest = Guest { cpus: 18, memory: 64 }
+  ranking = even_host().place(guest, fewest)
+  expect ranking == even_host().place(guest, in_cells(2))
+  expect ranking.placements.is_empty() and ranking.rejections.size == 4
+  expect ranking.rejections.all(
+    it => it.reason == :too_small_for_cell(Shortfall { cores: 3, memory: 0 })
+  )
+}
+
+test "the fewest cells are chosen even if more would score better" {
+  host = sockets_of(2, [node(4, 16), node(4, 16), node(8, 32, 1.0)])
+  guest = Guest { cpus: 8, memory: 32 }
+  expect places(host.place(guest, fewest)) == [([2], 20.113636)]
+  expect places(host.place(guest, in_cells(2)))[0] == ([0, 1], 11)
+}
+
+test "the allowance counts toward the fewest cells that fit" {
+  host = sockets_of(2, [node(8, 16), node(4, 16)])
+  guest = Guest { cpus: 8, memory: 32 }
+  expect host.place_overcommitted(guest, 15, fewest).placements[0].overcommit == [0, 0]
+  expect host.place_overcommitted(guest, 16, fewest).placements[0].overcommit == [16, 0]
+}
 
 test "a number that doesn't divide the guest is an error, whatever the host" {
   host = each(even_host(), sockets_of(1, [node(0, 0)]))
