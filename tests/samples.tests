@@ -1,6 +1,7 @@
 // Hosts for the tests to share.
 
 import numa { Distance, Host, Load, Node }
+import random
 
 pub fn node(free_cores: Int, free_memory: Int, cpu_load: F64 = 0.0) -> Node {
   Node { free_cores, free_memory, load: Load { cpu: cpu_load } }
@@ -46,4 +47,26 @@ pub fn SampleHost.host(self) -> Host {
   })
 
   Host.new(nodes, distances)
+}
+
+// Its nodes are of a few kinds and sit in a few groups, so that many are alike or nearly so.
+pub fn random_host(edit rng: random.Rng, size: Size) -> Host {
+  kinds = List.filled_by(1 + rng.below(6), _ => {
+    load = Load { cpu: F64(rng.below(3)) / 4 }
+    Node { free_cores: rng.below(6), free_memory: rng.below(7) - 1, load }
+  })
+
+  group_count = 1 + rng.below(4)
+  groups = List.filled_by(size, _ => rng.below(group_count))
+  hops = List.filled_by(group_count, _ => List.filled_by(group_count, _ => 11 + rng.below(20)))
+  var distances = List.filled_by(size, from => {
+    List<Distance>.filled_by(size, to => if from == to {
+      10
+    } else {
+      hops[groups[from]][groups[to]]
+    })
+  })
+
+  for _ in 0..rng.below(3) { distances[rng.below(size)][rng.below(size)] = rng.below(40) }
+  Host.new(List.filled_by(size, _ => kinds[rng.below(kinds.size)]), distances)
 }

@@ -1,30 +1,9 @@
 // The search can only skip a branch once it has all the placements that were asked for. So asking
 // for every placement gives a ranking in which nothing was skipped, to compare with.
 
-import numa { Distance, Guest, Host, Load, Node, Options, Rejection }
+import numa { Distance, Guest, Host, Node, Options, Rejection }
 import random
-
-// Its nodes are of a few kinds and sit in a few groups, so that many are alike or nearly so.
-fn random_host(edit rng: random.Rng, size: Size) -> Host {
-  kinds = List.filled_by(1 + rng.below(6), _ => {
-    load = Load { cpu: F64(rng.below(3)) / 4 }
-    Node { free_cores: rng.below(6), free_memory: rng.below(7) - 1, load }
-  })
-
-  group_count = 1 + rng.below(4)
-  groups = List.filled_by(size, _ => rng.below(group_count))
-  hops = List.filled_by(group_count, _ => List.filled_by(group_count, _ => 11 + rng.below(20)))
-  var distances = List.filled_by(size, from => {
-    List<Distance>.filled_by(size, to => if from == to {
-      10
-    } else {
-      hops[groups[from]][groups[to]]
-    })
-  })
-
-  for _ in 0..rng.below(3) { distances[rng.below(size)][rng.below(size)] = rng.below(40) }
-  Host.new(List.filled_by(size, _ => kinds[rng.below(kinds.size)]), distances)
-}
+import ./samples { random_host }
 
 test "skipping branches doesn't change the ranking" {
   var rng = random.new(1)
@@ -75,6 +54,17 @@ test "both calls take exactly the steps that they're allowed" {
   guest = Guest { cpus: 1, memory: 1 }
   max_steps = each(0..=10)
   options = Options { count: 99, max_steps }
+  ranking = each(host.place(guest, options), host.place_overcommitted(guest, 1, options))
+  expect ranking.placements.size == (max_steps - 1).clamp(1, 8)
+  expect ranking.is_cut_short == (max_steps < 9)
+}
+
+// A step is a set of nodes here too. The empty set is the first, and each single node is another.
+test "a search for cells takes exactly the steps that it's allowed" {
+  host = flat_host(List.filled(8, Node { free_cores: 4, free_memory: 4 }))
+  guest = Guest { cpus: 1, memory: 1 }
+  max_steps = each(0..=10)
+  options = Options { count: 99, max_steps, cells: some(:fewest) }
   ranking = each(host.place(guest, options), host.place_overcommitted(guest, 1, options))
   expect ranking.placements.size == (max_steps - 1).clamp(1, 8)
   expect ranking.is_cut_short == (max_steps < 9)
