@@ -1,6 +1,6 @@
 // Times one ranking on a made-up host, whose nodes have about 16 cores and 64 GiB free.
 
-import numa { Distance, Guest, Host, Load, Node }
+import numa { Distance, Guest, Host, Load, Node, Options }
 import random
 
 // A tiered host has four nodes to a socket, and four sockets to a board.
@@ -13,7 +13,7 @@ data Usage {}
 
 Usage is Shown {
   fn text(self) -> Text {
-    "usage: bench NODES flat|tiered|scrambled idle|quiet|busy CPUS GIB"
+    "usage: bench NODES flat|tiered|scrambled idle|quiet|busy CPUS GIB [CELLS|fewest|packed [STEPS]]"
   }
 }
 
@@ -50,7 +50,17 @@ fn number(text: Str) -> Int {
 }
 
 fn main() {
-  [size, topology, state, cpus, memory] = Env.args() else fail Usage {}
+  args = Env.args()
+  [size, topology, state, cpus, memory] = args.first_items(5) else fail Usage {}
+  if args.size > 7 { fail Usage {} }
+
+  var options = Options {}
+  if args.get(5) is some(cells) and cells != "packed" {
+    options.cells = some(if cells == "fewest" { :fewest } else { :exactly(number(cells)) })
+  }
+
+  if args.get(6) is some(steps) { options.max_steps = number(steps) }
+
   host = make_host(
     number(size),
     Topology.from_name(topology) else fail Usage {},
@@ -58,7 +68,7 @@ fn main() {
   )
 
   start = Clock.monotonic()
-  ranking = host.place(Guest { cpus: number(cpus), memory: number(memory) })
+  ranking = host.place(Guest { cpus: number(cpus), memory: number(memory) }, options)
   Log.line("took {Clock.monotonic() - start}")
   for placement in ranking.placements {
     Console.print("{placement.score.total} {placement.cpu_nodes}")

@@ -1,9 +1,10 @@
 // Ranks placements on hosts as large as any real one, where trying every set of nodes wouldn't end.
 
-import numa { Distance, Guest, Host, Load, Node, Options }
+import numa { Distance, Guest, Host, Load, Node, Options, Ranking }
 import random
 
 data WrongRanking { host: Text }
+data TooSlow { nodes: Size, cpus: Int, took: Duration }
 
 // The nodes are busy to different degrees, and each has 16 cores and 64 units of memory free.
 fn busy_host(size: Size, distance: fn(Int, Int) -> Distance) -> Host {
@@ -21,6 +22,51 @@ fn by_socket(from: Int, to: Int) -> Distance {
 
 fn scrambled(from: Int, to: Int) -> Distance {
   if from == to { 10 } else { 11 + (from * 7919 + to * to * 104_729 + from * to) % 41 }
+}
+
+fn idle_host(size: Size, distance: fn(Int, Int) -> Distance) -> Host {
+  nodes = List.filled(size, Node { free_cores: 8, free_memory: 32 })
+  Host.new(nodes, List.filled_by(size, from => List.filled_by(size, to => distance(from, to))))
+}
+
+fn place_within(limit: Duration, host: Host, guest: Guest, options: Options) -> Ranking {
+  start = Clock.monotonic()
+  ranking = host.place(guest, options)
+  took = Clock.monotonic() - start
+  if took > limit {
+    fail TooSlow { nodes: host.nodes.size, cpus: guest.cpus, took }
+  }
+
+  ranking
+}
+
+fn check_cells_on_64_nodes() {
+  host = idle_host(64, (from, to) => min(by_socket(from, to), 21))
+  four =
+    place_within(10s, host, Guest { cpus: 32, memory: 128 }, Options { cells: some(:exactly(4)) })
+  if four.placements.map(it => it.cpu_nodes) != [[0, 1, 2, 3], [4, 5, 6, 7], [8, 9, 10, 11]]
+      or four.placements.any(it => it.score.total != 11.5) {
+    fail WrongRanking { host: "64 nodes, in four cells" }
+  }
+
+  options = Options { cells: some(:fewest), max_steps: 0 }
+  layout = place_within(10s, host, Guest { cpus: 256, memory: 1_024 }, options).placements[0].layout
+  if layout.cpus.count(cpus => cpus == 8) != 32
+      or layout.memory != layout.cpus.map(cpus => 4 * cpus) {
+    fail WrongRanking { host: "64 nodes, in the fewest cells" }
+  }
+}
+
+// Each node is farthest from itself, so the bound skips almost nothing, and no two nodes are twins.
+fn check_cells_on_16_nodes() {
+  host = idle_host(16, (from, to) => if from == to { 65_535 } else { scrambled(from, to) })
+  for count in 1..=16 {
+    guest = Guest { cpus: 8 * count, memory: 32 * count }
+    ranking = place_within(1s, host, guest, Options { cells: some(:exactly(count)) })
+    if ranking.is_cut_short or ranking.placements[0].cpu_nodes.size != count {
+      fail WrongRanking { host: "16 nodes, in {count} cells" }
+    }
+  }
 }
 
 fn main() {
@@ -43,4 +89,7 @@ fn main() {
   if not quick.is_cut_short or quick.placements.size != 3 {
     fail WrongRanking { host: "64 scrambled nodes" }
   }
+
+  check_cells_on_16_nodes()
+  check_cells_on_64_nodes()
 }

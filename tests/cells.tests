@@ -153,3 +153,18 @@ test "a search that's cut short doesn't say that a node is outranked" {
   expect ranking.is_cut_short and places(ranking) == [([0, 1, 2], 15.333333)]
   expect reasons(ranking) == ["3: it could hold a cell, but the search stopped first"]
 }
+
+test "a node that's already overcommitted only has what's left of the allowance" {
+  host = sockets_of(1, [node(4, -3), node(4, -9)])
+  ranking = host.place_overcommitted(Guest { cpus: 4, memory: 2 }, 5, in_cells(1))
+  expect ranking.placements.map(it => it.overcommit) == [[2, 0]]
+  expect reasons(ranking) == ["1: it's short of 2 units of memory to hold a cell"]
+}
+
+test "the largest guest and allowance don't overflow" {
+  most = 1 << 56
+  host = sockets_of(1, [node(65_535, -most), node(65_535, most), node(65_535, 0)])
+  ranking = host.place_overcommitted(Guest { cpus: 65_534, memory: most }, most, in_cells(2))
+  expect ranking.placements.map(it => it.overcommit) == [[0, 0, most / 2]]
+  expect host.place(Guest { cpus: 65_535, memory: most }, fewest).placements[0].cpu_nodes == [1]
+}
