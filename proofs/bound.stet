@@ -21,12 +21,12 @@ spec fn Host.are_sources_for(self, to: Int, sources: [Source]) -> Bool {
     and sources.sorted((a, b) => a.price < b.price)
 }
 
-// The cores that are left on each node, once each of `cpu_nodes` has one CPU.
-spec fn Host.is_spare(self, cpu_nodes: [Size], next_node: Int, spare: [Cores]) -> Bool {
+// The cores that are left on each node, once each of `cpu_nodes` has `least` CPUs.
+spec fn Host.is_spare(self, cpu_nodes: [Size], least: Int, next_node: Int, spare: [Cores]) -> Bool {
   spare.size == @nodes.size and every number, node in @nodes {
     spare[number]
       == if cpu_nodes.has(number) {
-        node.free_cores - 1
+        node.free_cores - least
       } else if number >= next_node {
         node.free_cores
       } else {
@@ -39,6 +39,7 @@ spec fn Host.is_spare(self, cpu_nodes: [Size], next_node: Int, spare: [Cores]) -
 spec fn Host.greedy_price(
   self,
   guest: Guest,
+  least: Int,
   to: Int,
   sources: [Source],
   branch: Branch,
@@ -48,10 +49,10 @@ spec fn Host.greedy_price(
 
   require 0 <= to < @nodes.size
 
-  left = guest.cpus - branch.cpu_nodes.size
-  left_for_higher = guest.cpus - (branch.cores - branch.largest + 1)
+  left = guest.cpus - branch.cpu_nodes.size * least
+  left_for_higher = guest.cpus - (branch.cores - branch.largest + least)
   surcharge(@load_costs[to])
-    + branch.cpu_nodes.sum(node => @cpu_price(node, to))
+    + branch.cpu_nodes.sum(node => least * @cpu_price(node, to))
     + greedy_cost(sources, spare, branch.next_node(), left, left_for_higher)
 }
 
@@ -132,11 +133,12 @@ proof fn cheapest_bill_is_a_bound(
   memory: [Memory],
   bound: Points,
 ) {
-  require host.are_sources(sources) and host.is_spare(branch.cpu_nodes, branch.next_node(), spare)
+  require host.are_sources(sources)
+    and host.is_spare(branch.cpu_nodes, request.least_cpus(), branch.next_node(), spare)
   require host.is_branch(request.guest, branch) and branch.cpu_nodes.size > 0
   require host.is_cheapest_first(request, prices, memory) and host.is_memory_for(request, memory)
   require every to, price in prices {
-    price == host.greedy_price(request.guest, to, sources[to], branch, spare)
+    price == host.greedy_price(request.guest, request.least_cpus(), to, sources[to], branch, spare)
   }
 
   require bound.units == bill(memory, prices) / (request.guest.cpus * request.guest.memory)
@@ -155,7 +157,8 @@ proof fn cheapest_bill_is_a_bound(
   }
 }
 
-// A layout's own CPUs, less one on each of the branch's nodes, are one way to place the rest.
+// A layout's own CPUs, less those that the branch's nodes have for certain, are one way to place
+// the rest.
 proof fn greedy_price_is_lowest(
   host: Host,
   request: Request,
@@ -166,64 +169,76 @@ proof fn greedy_price_is_lowest(
   layout: Layout,
 ) {
   require host.are_sources_for(to, sources)
-    and host.is_spare(branch.cpu_nodes, branch.next_node(), spare)
+    and host.is_spare(branch.cpu_nodes, request.least_cpus(), branch.next_node(), spare)
   require host.is_branch(request.guest, branch) and branch.cpu_nodes.size > 0
   require host.is_in_branch(request, branch, layout)
-  claim host.greedy_price(request.guest, to, sources, branch, spare) <= host.price(to, layout.cpus)
+  claim host.greedy_price(request.guest, request.least_cpus(), to, sources, branch, spare)
+    <= host.price(to, layout.cpus)
 
+  least = request.least_cpus()
   next_node = branch.next_node()
   nodes = range_list(0, host.nodes.size)
-  counts = nodes.map(node => layout.cpus[node] - if branch.cpu_nodes.has(node) { 1 } else { 0 })
+  counts = nodes.map(node => layout.cpus[node] - if branch.cpu_nodes.has(node) { least } else { 0 })
   branch_shares(host, request, branch.cpu_nodes, branch.largest, layout)
   prove every node, count in counts { 0 <= count <= spare[node] }
 
-  split_cpus(layout.cpus, counts, branch.cpu_nodes, sources, _ => 1)
+  split_cpus(layout.cpus, counts, branch.cpu_nodes, least, sources, _ => 1)
   prove sources.sum(source => counts.get(source.node) else 0)
-    == request.guest.cpus - branch.cpu_nodes.size
+    == request.guest.cpus - branch.cpu_nodes.size * least
 
-  split_cpus(layout.cpus, counts, branch.cpu_nodes, sources, node => if node < next_node {
+  split_cpus(layout.cpus, counts, branch.cpu_nodes, least, sources, node => if node < next_node {
     1
   } else {
     0
   })
 
   sum_below(layout.cpus, next_node, host.nodes.size)
-  prove branch.cpu_nodes.sum(node => if node < next_node { 1 } else { 0 }) == branch.cpu_nodes.size
+  prove branch.cpu_nodes.sum(node => least * if node < next_node { 1 } else { 0 })
+    == branch.cpu_nodes.size * least
   prove sources.sum(source => if source.node < next_node {
     counts.get(source.node) else 0
   } else {
     0
-  }) == layout.cpus[..next_node].sum() - branch.cpu_nodes.size
+  }) == layout.cpus[..next_node].sum() - branch.cpu_nodes.size * least
 
-  split_cpus(layout.cpus, counts, branch.cpu_nodes, sources, node => host.cpu_price(node, to))
+  split_cpus(
+    layout.cpus,
+    counts,
+    branch.cpu_nodes,
+    least,
+    sources,
+    node => host.cpu_price(node, to),
+  )
   price_by_cpu(host, to, layout.cpus)
   sum_same(
     sources,
     source => (counts.get(source.node) else 0) * source.price,
     source => (counts.get(source.node) else 0) * host.cpu_price(source.node, to),
   )
-  left_for_higher = request.guest.cpus - (branch.cores - branch.largest + 1)
+  left_for_higher = request.guest.cpus - (branch.cores - branch.largest + least)
   greedy_costs_least(
     sources,
     spare,
     next_node,
-    request.guest.cpus - branch.cpu_nodes.size,
+    request.guest.cpus - branch.cpu_nodes.size * least,
     left_for_higher,
     counts,
     0,
   )
 }
 
-// A sum over all the CPUs is one over the first on each of `cpu_nodes`, and one over the others.
+// A sum over all the CPUs is one over the first `least` on each of `cpu_nodes`, and one over the
+// rest.
 proof fn split_cpus(
   cpus: [Cores],
   counts: [Int],
   cpu_nodes: [Size],
+  least: Int,
   sources: [Source],
   weight: fn(Int) -> Int,
 ) {
   require counts.size == cpus.size and every node, count in counts {
-    count == cpus[node] - if cpu_nodes.has(node) { 1 } else { 0 }
+    count == cpus[node] - if cpu_nodes.has(node) { least } else { 0 }
   }
 
   require cpu_nodes.strictly_sorted((a, b) => a < b)
@@ -235,17 +250,17 @@ proof fn split_cpus(
   }
 
   claim range_list(0, cpus.size).sum(node => cpus[node] * weight(node))
-    == cpu_nodes.sum(node => weight(node))
+    == cpu_nodes.sum(node => least * weight(node))
       + sources.sum(source => (counts.get(source.node) else 0) * weight(source.node))
 
   nodes = range_list(0, cpus.size)
-  firsts = nodes.map(node => if cpu_nodes.has(node) { weight(node) } else { 0 })
+  firsts = nodes.map(node => if cpu_nodes.has(node) { least * weight(node) } else { 0 })
   others = nodes.map(node => counts[node] * weight(node))
   sum_by_visits(firsts, cpu_nodes, node => node)
   sum_by_visits(others, sources, source => source.node)
   prove every node in nodes { cpus[node] * weight(node) == firsts[node] + others[node] }
   prove nodes.sum(node => cpus[node] * weight(node)) == firsts.sum() + others.sum()
-  prove firsts.sum() == cpu_nodes.sum(node => weight(node))
+  prove firsts.sum() == cpu_nodes.sum(node => least * weight(node))
 }
 
 proof fn price_by_cpu(host: Host, to: Int, cpus: [Cores]) {

@@ -46,24 +46,29 @@ fn Host.bound(self, request: Request, sources: [List<Source>], branch: Branch) -
   proved require branch.cpu_nodes.size > 0
   claim @is_bound_for(request, branch, result)
 
-  // Each of the branch's nodes has one CPU for certain, and may take more. So may any higher node.
+  // Each of the branch's nodes has `least` CPUs for certain, and may take more. So may any higher
+  // node.
+  least = request.least_cpus()
   var spare = List<Cores>.filled_by(@nodes.size, node => {
     if node >= branch.next_node() { @nodes[node].free_cores } else { 0 }
   })
 
   for at, node in branch.cpu_nodes {
     invariant spare.size == @nodes.size
-    invariant every done in branch.cpu_nodes[..at] { spare[done] == @nodes[done].free_cores - 1 }
+    invariant every done in branch.cpu_nodes[..at] {
+      spare[done] == @nodes[done].free_cores - least
+    }
+
     invariant every other, cores in spare {
       branch.cpu_nodes.has(other)
         or cores == if other >= branch.next_node() { @nodes[other].free_cores } else { 0 }
     }
 
-    spare[node] = @nodes[node].free_cores - 1
+    spare[node] = @nodes[node].free_cores - least
   }
 
   prices = List.filled_by(@nodes.size, node => {
-    @lowest_price(request.guest, node, sources[node], branch, spare)
+    @lowest_price(request.guest, least, node, sources[node], branch, spare)
   })
 
   memory = @buy_memory(request, prices)
@@ -80,9 +85,13 @@ fn Host.bound(self, request: Request, sources: [List<Source>], branch: Branch) -
   bound
 }
 
+// The fewest CPUs that a node gets, if it gets any.
+fn Request.least_cpus(self) -> CpuCount { @split?.cell.cpus else 1 }
+
 fn Host.lowest_price(
   self,
   guest: Guest,
+  least: CpuCount,
   to: Size,
   sources: [Source],
   branch: Branch,
@@ -90,24 +99,26 @@ fn Host.lowest_price(
 ) -> Price {
   proved require to < @nodes.size and spare.size == @nodes.size and @is_branch(guest, branch)
   proved require every source in sources { source.node < @nodes.size }
-  claim result == @greedy_price(guest, to, sources, branch, spare)
+  claim result == @greedy_price(guest, least, to, sources, branch, spare)
 
   var price = memory_surcharge(@load_costs[to]), left: Int = guest.cpus
   for at, from in branch.cpu_nodes {
-    invariant left == guest.cpus - at and 0 <= price <= at * max_cpu_price + millionths
+    invariant left == guest.cpus - at * least
+    invariant 0 <= price <= (guest.cpus - left) * max_cpu_price + millionths
     invariant price
-      == surcharge(@load_costs[to]) + branch.cpu_nodes[..at].sum(node => @cpu_price(node, to))
+      == surcharge(@load_costs[to])
+        + branch.cpu_nodes[..at].sum(node => least * @cpu_price(node, to))
 
-    price += @distances[from][to] * millionths + @load_costs[from]
-    left -= 1
+    price += least * (@distances[from][to] * millionths + @load_costs[from])
+    left -= least
   }
 
   // All but one of the branch's nodes will be filled, which leaves only so many for higher nodes.
-  var left_for_higher = guest.cpus - (branch.cores - branch.largest + 1)
+  var left_for_higher = guest.cpus - (branch.cores - branch.largest + least)
   next_node = branch.next_node()
   for at, source in sources {
     invariant price + greedy_cost(sources[at..], spare, next_node, left, left_for_higher)
-      == @greedy_price(guest, to, sources, branch, spare)
+      == @greedy_price(guest, least, to, sources, branch, spare)
     invariant left >= 0 and left_for_higher >= 0
     invariant 0 <= price <= (guest.cpus - left) * max_cpu_price + millionths
 
