@@ -14,12 +14,14 @@ part src/twins
 part src/cells
 part src/rejection
 part src/rules
+part src/cell_rules
 part proofs/sums
 part proofs/placement
 part proofs/bound
 part proofs/twins
 part proofs/search
 part proofs/best
+part proofs/cells
 
 // Only the two calls may search or hand out memory, so a new function can't borrow the code that
 // overcommits and leave off the mark.
@@ -44,7 +46,13 @@ pub data Ranking { placements: List<Placement>, rejections: List<Rejection>, is_
 // `options` gives a number of cells that doesn't divide the guest.
 pub fn Host.place(self, guest: Guest, options: Options = Options {}) -> Ranking fails CellError
     uses nothing {
-  claim if options.cells is none { succeeds }
+  claim if options.cells is some(:exactly(count)) {
+    (fails CellError.cpus_do_not_divide) == (guest.cpus % count != 0)
+      and succeeds == guest.is_divided_by(count)
+  } else {
+    succeeds
+  }
+
   claim if succeeds {
     every placement in result.placements {
       @is_placement_of(guest, placement)
@@ -59,10 +67,20 @@ pub fn Host.place(self, guest: Guest, options: Options = Options {}) -> Ranking 
 
   claim if succeeds and options.cells is none {
     result.placements.is_empty() == not has_room(@nodes, guest, 0)
-      and (every placement in result.placements { @is_best_on_its_nodes(guest, 0, placement) })
-      and (result.is_cut_short or @leaves_nothing_out(guest, 0, options.count, result.placements))
+      and (every placement in result.placements {
+        @is_best_on_its_nodes(guest, 0, placement, none)
+      })
+      and (result.is_cut_short
+        or @leaves_nothing_out(guest, 0, options.count, result.placements, none))
       and (result.is_cut_short or @starts_with_the_best(guest, 0, result.placements))
       and @explains(guest, 0, result.placements, result.rejections)
+  }
+
+  claim if succeeds and options.cells is some(cells) {
+    any count: Int {
+      @is_cell_count(guest, 0, cells, count)
+        and @is_ranking_in_cells(guest, 0, count, options.count, result)
+    }
   }
 
   claim if succeeds { result.is_cut_short or has_tried_all(result.rejections) }
@@ -87,7 +105,13 @@ pub restricted fn Host.place_overcommitted(
 ) -> Ranking fails CellError {
   weakens "A node may be given more memory than it has free."
 
-  claim if options.cells is none { succeeds }
+  claim if options.cells is some(:exactly(count)) {
+    (fails CellError.cpus_do_not_divide) == (guest.cpus % count != 0)
+      and succeeds == guest.is_divided_by(count)
+  } else {
+    succeeds
+  }
+
   claim if succeeds {
     every placement in result.placements {
       @is_placement_of(guest, placement) and @stays_within(placement.layout, allowance)
@@ -101,12 +125,19 @@ pub restricted fn Host.place_overcommitted(
   claim if succeeds and options.cells is none {
     result.placements.is_empty() == not has_room(@nodes, guest, allowance)
       and (every placement in result.placements {
-        @is_best_on_its_nodes(guest, allowance, placement)
+        @is_best_on_its_nodes(guest, allowance, placement, none)
       })
       and (result.is_cut_short
-        or @leaves_nothing_out(guest, allowance, options.count, result.placements))
+        or @leaves_nothing_out(guest, allowance, options.count, result.placements, none))
       and (result.is_cut_short or @starts_with_the_best(guest, allowance, result.placements))
       and @explains(guest, allowance, result.placements, result.rejections)
+  }
+
+  claim if succeeds and options.cells is some(cells) {
+    any count: Int {
+      @is_cell_count(guest, allowance, cells, count)
+        and @is_ranking_in_cells(guest, allowance, count, options.count, result)
+    }
   }
 
   claim if succeeds { result.is_cut_short or has_tried_all(result.rejections) }
@@ -124,15 +155,16 @@ pub restricted fn Host.place_overcommitted(
 data Request { guest: Guest, allowance: Memory, split: Split? = none }
 
 fn Host.rank(self, request: Request, options: Options) -> Ranking {
+  proved require request.split is none
   claim every placement in result.placements { @satisfies(request, placement) }
   claim is_in_rank_order(result.placements) and result.placements.size <= options.count
   claim result.placements.is_empty() == not has_room(@nodes, request.guest, request.allowance)
   claim every placement in result.placements {
-    @is_best_on_its_nodes(request.guest, request.allowance, placement)
+    @is_best_on_its_nodes(request.guest, request.allowance, placement, none)
   }
 
   claim result.is_cut_short
-    or @leaves_nothing_out(request.guest, request.allowance, options.count, result.placements)
+    or @leaves_nothing_out(request.guest, request.allowance, options.count, result.placements, none)
   claim result.is_cut_short
     or @starts_with_the_best(request.guest, request.allowance, result.placements)
   claim @explains(request.guest, request.allowance, result.placements, result.rejections)
@@ -148,10 +180,6 @@ fn Host.rank(self, request: Request, options: Options) -> Ranking {
   }
 
   (placements, is_cut_short) = @search(request, options)
-  prove if not is_cut_short { placements.size > 0 } by {
-    room_gives_a_placement(self, request, options.count, placements)
-  }
-
   prove every layout: Layout {
     if not is_cut_short and @fits(request.guest, request.allowance, layout) {
       placements[0].score.total.units <= @total_of(request.guest, layout)

@@ -1,5 +1,4 @@
-// Why the best candidate is also the best of all layouts, and why there is one if the host has
-// room.
+// Why the best candidate is also the best of all layouts.
 
 part of numa
 
@@ -12,7 +11,7 @@ proof fn first_is_best(
   placements: [Placement],
   layout: Layout,
 ) {
-  require host.leaves_nothing_out(request.guest, request.allowance, count, placements)
+  require host.leaves_nothing_out(request.guest, request.allowance, count, placements, none)
   require is_in_rank_order(placements) and host.fits(request.guest, request.allowance, layout)
   claim placements.size > 0
     and placements[0].score.total.units <= host.total_of(request.guest, layout)
@@ -158,39 +157,6 @@ proof fn move_changes_cost(
   }
 }
 
-// Takes all that it can from each node in turn.
-spec fn first_fit(limits: [Int], amount: Int) -> [Int] {
-  require amount >= 0 and every limit in limits { limit >= 0 }
-  claim result.size == limits.size and result.sum() == min(amount, limits.sum())
-  claim every node, share in result { 0 <= share <= min(limits[node], amount) }
-
-  limit = limits.last() else return []
-  share = min(limit, amount)
-  first_fit(limits[..limits.size - 1], amount - share) + [share]
-}
-
-proof fn room_gives_a_placement(
-  host: Host,
-  request: Request,
-  count: Positive,
-  placements: [Placement],
-) {
-  require host.leaves_nothing_out(request.guest, request.allowance, count, placements)
-  require is_in_rank_order(placements) and has_room(host.nodes, request.guest, request.allowance)
-  claim placements.size > 0
-
-  cpus = first_fit(host.nodes.map(node => node.free_cores), request.guest.cpus)
-  memory = first_fit(host.nodes.map(node => room_of(node, request.allowance)), request.guest.memory)
-  layout = Layout {
-    cpus: cpus.map(share => Cores(share)),
-    memory: memory.map(share => Memory(share)),
-  }
-
-  prove layout.cpus == cpus and layout.memory == memory
-  prove cpus.sum() == request.guest.cpus and memory.sum() == request.guest.memory
-  first_is_best(host, request, count, placements, layout)
-}
-
 // A node that could hold the whole guest is a candidate by itself, so a full search accounts for
 // it.
 proof fn unused_node_is_outranked(
@@ -202,7 +168,7 @@ proof fn unused_node_is_outranked(
 ) {
   spec alone = host.alone_on(node, request.guest)
 
-  require host.leaves_nothing_out(request.guest, request.allowance, count, placements)
+  require host.leaves_nothing_out(request.guest, request.allowance, count, placements, none)
   require every placement in placements { host.satisfies(request, placement) }
   require node < host.nodes.size and not is_used(node, placements)
   require has_room([host.nodes[node]], request.guest, request.allowance)

@@ -35,6 +35,24 @@ spec fn Host.is_spare(self, cpu_nodes: [Size], least: Int, next_node: Int, spare
   }
 }
 
+// A branch in cells has no more nodes than there are cells, since all but one are less than the
+// guest.
+proof fn branch_has_room_for_least(host: Host, request: Request, branch: Branch) {
+  spec least = request.least_cpus()
+
+  require host.is_trimmed_for(request) and host.is_branch(request.guest, branch)
+  require branch.cpu_nodes.size > 0
+
+  claim branch.cpu_nodes.size * least <= request.guest.cpus
+  claim branch.cores - branch.largest + least <= request.guest.cpus
+
+  if request.split is some(split) {
+    prove branch.largest == least
+    prove branch.cores == branch.cpu_nodes.size * least
+    prove branch.cpu_nodes.size <= split.count
+  }
+}
+
 // What `lowest_price` works out.
 spec fn Host.greedy_price(
   self,
@@ -136,6 +154,7 @@ proof fn cheapest_bill_is_a_bound(
   require host.are_sources(sources)
     and host.is_spare(branch.cpu_nodes, request.least_cpus(), branch.next_node(), spare)
   require host.is_branch(request.guest, branch) and branch.cpu_nodes.size > 0
+  require host.is_trimmed_for(request)
   require host.is_cheapest_first(request, prices, memory) and host.is_memory_for(request, memory)
   require every to, price in prices {
     price == host.greedy_price(request.guest, request.least_cpus(), to, sources[to], branch, spare)
@@ -171,6 +190,7 @@ proof fn greedy_price_is_lowest(
   require host.are_sources_for(to, sources)
     and host.is_spare(branch.cpu_nodes, request.least_cpus(), branch.next_node(), spare)
   require host.is_branch(request.guest, branch) and branch.cpu_nodes.size > 0
+  require host.is_trimmed_for(request)
   require host.is_in_branch(request, branch, layout)
   claim host.greedy_price(request.guest, request.least_cpus(), to, sources, branch, spare)
     <= host.price(to, layout.cpus)
@@ -180,6 +200,7 @@ proof fn greedy_price_is_lowest(
   nodes = range_list(0, host.nodes.size)
   counts = nodes.map(node => layout.cpus[node] - if branch.cpu_nodes.has(node) { least } else { 0 })
   branch_shares(host, request, branch.cpu_nodes, branch.largest, layout)
+  branch_has_room_for_least(host, request, branch)
   prove every node, count in counts { 0 <= count <= spare[node] }
 
   split_cpus(layout.cpus, counts, branch.cpu_nodes, least, sources, _ => 1)
@@ -270,18 +291,37 @@ proof fn price_by_cpu(host: Host, to: Int, cpus: [Cores]) {
       + range_list(0, cpus.size).sum(from => cpus[from] * host.cpu_price(from, to))
 }
 
-// A candidate's lowest few nodes are all filled, except perhaps one, which still has a CPU.
+// A candidate's lowest few nodes are all filled, except perhaps one, which still has its least.
 proof fn branch_shares(host: Host, request: Request, lowest: [Size], largest: Int, layout: Layout) {
   spec next_node = lowest[lowest.size - 1] + 1
   spec cores = lowest.sum(node => host.cores_of(node))
 
-  require host.is_candidate(request.guest, request.allowance, layout)
+  require host.is_trimmed_for(request) and host.is_candidate_for(request, layout)
   require lowest.size > 0 and lowest.is_prefix_of(layout.cpu_nodes())
   require every node in lowest { host.cores_of(node) <= largest }
 
   claim next_node <= host.nodes.size
     and every node in 0..next_node { lowest.has(node) == (layout.cpus[node] > 0) }
-  claim cores - largest < layout.cpus[..next_node].sum() <= cores
+  claim cores - largest + request.least_cpus() <= layout.cpus[..next_node].sum() <= cores
 
   sum_by_visits(layout.cpus[..next_node], lowest, node => node)
+  if request.split is some(split) {
+    prove every node in lowest {
+      layout.cpus[node] == host.cores_of(node) and host.cores_of(node) == split.cell.cpus
+    }
+
+    prove layout.cpus[..next_node].sum() == cores
+    prove largest >= host.cores_of(lowest[0])
+  } else if range_list(0, host.nodes.size).first_where(node => host.fills_all_but(layout, node))
+      is some(partial) {
+    shares = lowest.map(node => Int(layout.cpus[node]))
+    frees = lowest.map(node => host.cores_of(node))
+    if lowest.find_where(node => node == partial) is some(at) {
+      prove shares == frees.with_item_at(at, shares[at])
+      prove shares.sum() >= cores - largest + 1
+    } else {
+      prove shares == frees
+      prove largest >= host.cores_of(lowest[0])
+    }
+  }
 }

@@ -43,12 +43,13 @@ fn Host.sources_for(self, to: Size) -> List<Source> {
 fn Host.bound(self, request: Request, sources: [List<Source>], branch: Branch) -> Points {
   proved require has_room(@nodes, request.guest, request.allowance)
   proved require @are_sources(sources) and @is_branch(request.guest, branch)
-  proved require branch.cpu_nodes.size > 0
+  proved require branch.cpu_nodes.size > 0 and @is_trimmed_for(request)
   claim @is_bound_for(request, branch, result)
 
   // Each of the branch's nodes has `least` CPUs for certain, and may take more. So may any higher
   // node.
   least = request.least_cpus()
+  proof branch_has_room_for_least(self, request, branch)
   var spare = List<Cores>.filled_by(@nodes.size, node => {
     if node >= branch.next_node() { @nodes[node].free_cores } else { 0 }
   })
@@ -99,6 +100,8 @@ fn Host.lowest_price(
 ) -> Price {
   proved require to < @nodes.size and spare.size == @nodes.size and @is_branch(guest, branch)
   proved require every source in sources { source.node < @nodes.size }
+  proved require branch.cpu_nodes.size * least <= guest.cpus
+  proved require branch.cores - branch.largest + least <= guest.cpus
   claim result == @greedy_price(guest, least, to, sources, branch, spare)
 
   var price = memory_surcharge(@load_costs[to]), left: Int = guest.cpus

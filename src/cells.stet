@@ -21,6 +21,10 @@ CellError is Shown {
 data Split { count: CpuCount, cell: Guest }
 
 fn Host.split(self, guest: Guest, allowance: Memory, cells: Cells) -> Split fails CellError {
+  claim if succeeds {
+    result.is_of(guest) and @is_cell_count(guest, allowance, cells, result.count)
+  }
+
   match cells {
     :exactly(count) => guest.split(count)
     :fewest => @fewest_cells(guest, allowance)
@@ -28,8 +32,14 @@ fn Host.split(self, guest: Guest, allowance: Memory, cells: Cells) -> Split fail
 }
 
 fn Host.fewest_cells(self, guest: Guest, allowance: Memory) -> Split {
+  claim result.is_of(guest) and @is_cell_count(guest, allowance, :fewest, result.count)
+
   var split = Split { count: 1, cell: guest }
   for count in 2..@nodes.size + 1 {
+    invariant split.is_of(guest) and split.count < count
+    invariant every fewer in 1..split.count { not @fits_in_cells(guest, allowance, fewer) }
+    invariant every more in split.count + 1..count { not guest.is_divided_by(more) }
+
     if @missing_nodes(split, allowance) == 0 { break }
     split = guest.split(count) catch _ { continue }
   }
@@ -38,6 +48,8 @@ fn Host.fewest_cells(self, guest: Guest, allowance: Memory) -> Split {
 }
 
 fn Guest.split(self, count: Positive) -> Split fails CellError {
+  claim if succeeds { result.count == count and result.is_of(self) }
+
   if @cpus % count != 0 { fail :cpus_do_not_divide }
   if @memory % count != 0 { fail :memory_does_not_divide }
   Split { count, cell: Guest { cpus: @cpus / count, memory: @memory / count } }
@@ -45,6 +57,8 @@ fn Guest.split(self, count: Positive) -> Split fails CellError {
 
 // How many more nodes would have to be able to hold a cell.
 fn Host.missing_nodes(self, split: Split, allowance: Memory) -> Size {
+  claim result == max(split.count - holder_count(@nodes, split.cell, allowance), 0)
+
   max(split.count - @nodes.count(node => node.can_hold(split.cell, allowance)), 0)
 }
 
@@ -59,19 +73,62 @@ fn Host.rank_in_cells(
   split: Split,
   options: Options,
 ) -> Ranking {
+  spec asked = Request { guest, allowance, split }
+
+  proved require split.is_of(guest)
+  claim every placement in result.placements { @satisfies(asked, placement) }
+  claim is_in_rank_order(result.placements) and result.placements.size <= options.count
+  claim @is_ranking_in_cells(guest, allowance, split.count, options.count, result)
+  claim result.is_cut_short or has_tried_all(result.rejections)
+  claim before Host.place_on { may_take_a_step(options) }
+  claim @keeps_to_its_steps(options)
+  claim if result.is_cut_short { has_used_its_steps(options) }
+
   request = Request { guest, allowance, split }
+  proof cells_that_fit_have_room(self, guest, allowance, split.count)
+  prove if not @fits_in_cells(guest, allowance, split.count) {
+    @leaves_nothing_out(guest, allowance, options.count, [], split.cell)
+  } by {
+    too_few_nodes_leave_nothing_out(self, guest, allowance, split, options.count)
+  }
+
   if shortfall(@nodes, request) is some(lacking) { return @too_small(lacking) }
 
   missing = @missing_nodes(split, allowance)
   var placements = List<Placement>(), is_cut_short = false
   if missing == 0 {
-    (placements, is_cut_short) = @trimmed_to(split.cell, allowance).search(request, options)
+    trimmed = @trimmed_to(split.cell, allowance)
+    proof trimming_keeps_room(self, trimmed, guest, allowance, split.count)
+    (placements, is_cut_short) = trimmed.search(request, options)
+    prove every placement in placements {
+      @satisfies(request, placement)
+        and placement.layout.is_made_of(split.cell)
+        and placement.cpu_nodes.size == split.count
+    } by {
+      trimming_keeps_placement(self, trimmed, request, split, placement)
+    }
+
+    prove if not is_cut_short {
+      @leaves_nothing_out(guest, allowance, options.count, placements, split.cell)
+    } by {
+      trimming_leaves_nothing_out(
+        self, trimmed, guest, allowance, split.cell, options.count, placements,
+      )
+    }
   }
 
   var rejections = List<Rejection>()
   for number, node in @nodes {
+    invariant every rejection in rejections { rejection.node < number }
+
     if placements.any(placement => placement.uses_node(number)) { continue }
     reason = node.reason_without_cell(split.cell, allowance, missing, is_cut_short)
+    prove if not is_cut_short {
+      @is_outranked(number, guest, allowance, split.cell, placements)
+    } by {
+      node_without_cell_is_outranked(self, request, split.cell, options.count, placements, number)
+    }
+
     rejections.push(Rejection { node: number, reason })
   }
 
@@ -83,6 +140,8 @@ fn Host.rank_in_cells(
 // cells. Memory that a cell can't use is dropped too, so that nodes which differ only in that are
 // twins.
 fn Host.trimmed_to(self, cell: Guest, allowance: Memory) -> Host {
+  claim result.is_trimmed_from(self, cell, allowance)
+
   nodes = @nodes.map(node => {
     if node.can_hold(cell, allowance) {
       Node { ..node, free_cores: cell.cpus, free_memory: min(node.free_memory, cell.memory) }
@@ -95,15 +154,31 @@ fn Host.trimmed_to(self, cell: Guest, allowance: Memory) -> Host {
 }
 
 // Puts one cell on each of these nodes, or returns none if there isn't one node for each cell.
-fn Host.place_cells_on(self, guest: Guest, split: Split, cpu_nodes: [Size]) -> Placement? {
+fn Host.place_cells_on(self, request: Request, split: Split, cpu_nodes: [Size]) -> Placement? {
+  proved require request.split == split and @is_trimmed_for(request) and @is_node_set(cpu_nodes)
+  claim (result is none) == (cpu_nodes.size != split.count)
+  claim if result is some(placement) {
+    @satisfies(request, placement)
+      and placement.cpu_nodes == cpu_nodes
+      and @is_best_on_its_nodes(request.guest, request.allowance, placement, split.cell)
+  }
+
   if cpu_nodes.size != split.count { return none }
 
   var layout = Layout { cpus: List.filled(@nodes.size, 0), memory: List.filled(@nodes.size, 0) }
-  for node in cpu_nodes {
+  for at, node in cpu_nodes {
+    invariant @is_shaped_for(layout) and layout.is_made_of(split.cell)
+    invariant every other, cpus in layout.cpus { (cpus > 0) == cpu_nodes[..at].has(other) }
+    invariant layout.cpus.sum() == at * split.cell.cpus
+      and layout.memory.sum() == at * split.cell.memory
+
     layout.cpus[node] = split.cell.cpus
     layout.memory[node] = split.cell.memory
   }
 
   overcommit = @overcommit(layout.memory)
-  Placement { cpu_nodes: copy cpu_nodes, score: @score_for(guest, layout), layout, overcommit }
+  score = @score_for(request.guest, layout)
+  placement = Placement { cpu_nodes: copy cpu_nodes, layout, overcommit, score }
+  proof cells_are_the_only_layout(self, request, split.cell, placement)
+  placement
 }

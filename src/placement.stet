@@ -20,16 +20,15 @@ Placement is Equal
 // A guest in cells has only one layout on these nodes, so there's nothing to choose.
 fn Host.place_on(self, request: Request, cpu_nodes: [Size]) -> Placement? {
   proved require has_room(@nodes, request.guest, request.allowance) and @is_node_set(cpu_nodes)
+  proved require @is_trimmed_for(request)
   claim if result is some(placement) {
     @satisfies(request, placement)
       and placement.cpu_nodes == cpu_nodes
-      and @is_best_on_its_nodes(request.guest, request.allowance, placement)
+      and @is_best_on_its_nodes(request.guest, request.allowance, placement, request.cell())
   }
 
   claim every rival: Layout {
-    if @is_candidate(request.guest, request.allowance, rival) and rival.cpu_nodes() == cpu_nodes {
-      result is not none
-    }
+    if @is_candidate_for(request, rival) and rival.cpu_nodes() == cpu_nodes { result is not none }
   }
 
   claim every partial in cpu_nodes {
@@ -38,7 +37,10 @@ fn Host.place_on(self, request: Request, cpu_nodes: [Size]) -> Placement? {
     }
   }
 
-  if request.split is some(split) { return @place_cells_on(request.guest, split, cpu_nodes) }
+  if request.split is some(split) {
+    proof cells_are_tried(self, request, split, cpu_nodes)
+    return @place_cells_on(request, split, cpu_nodes)
+  }
 
   var filled = List<Cores>.filled(@nodes.size, 0)
   for at, node in cpu_nodes {
@@ -53,7 +55,8 @@ fn Host.place_on(self, request: Request, cpu_nodes: [Size]) -> Placement? {
 
   excess = filled.sum(cores => i128(cores)) - request.guest.cpus
   prove every rival: Layout {
-    if @is_candidate(request.guest, request.allowance, rival) and rival.cpu_nodes() == cpu_nodes {
+    if @is_candidate(request.guest, request.allowance, rival, none)
+        and rival.cpu_nodes() == cpu_nodes {
       excess >= 0
         and any partial in cpu_nodes { is_filled_but_for(rival.cpus, filled, partial, excess) }
     }
@@ -69,7 +72,7 @@ fn Host.place_on(self, request: Request, cpu_nodes: [Size]) -> Placement? {
     invariant if best is some(placement) {
       @satisfies(request, placement)
         and placement.cpu_nodes == cpu_nodes
-        and @is_candidate(request.guest, request.allowance, placement.layout)
+        and @is_candidate(request.guest, request.allowance, placement.layout, none)
     }
 
     invariant every rival: Layout {

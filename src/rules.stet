@@ -204,9 +204,26 @@ pub spec fn Host.fits(self, guest: Guest, allowance: Int, layout: Layout) -> Boo
   @stays_within(layout, allowance) and layout.holds(guest)
 }
 
-// A layout that a ranking could offer. It takes all the free cores of all but one of its nodes.
-pub spec fn Host.is_candidate(self, guest: Guest, allowance: Int, layout: Layout) -> Bool {
-  @fits(guest, allowance, layout) and any node in 0..@nodes.size { @fills_all_but(layout, node) }
+// A layout that a ranking could offer. It's made of cells of this size if there's a `cell`, and
+// otherwise takes all the free cores of all but one of its nodes.
+pub spec fn Host.is_candidate(
+  self,
+  guest: Guest,
+  allowance: Int,
+  layout: Layout,
+  cell: Guest?,
+) -> Bool {
+  @fits(guest, allowance, layout) and match cell {
+    some(share) => layout.is_made_of(share)
+    none => any node in 0..@nodes.size { @fills_all_but(layout, node) }
+  }
+}
+
+// Each node has one whole cell, or nothing.
+pub spec fn Layout.is_made_of(self, cell: Guest) -> Bool {
+  @cpus.size == @memory.size and every node, cpus in @cpus {
+    (cpus == cell.cpus and @memory[node] == cell.memory) or (cpus == 0 and @memory[node] == 0)
+  }
 }
 
 spec fn Host.fills_all_but(self, layout: Layout, partial: Int) -> Bool {
@@ -232,11 +249,12 @@ pub spec fn Host.is_best_on_its_nodes(
   guest: Guest,
   allowance: Int,
   placement: Placement,
+  cell: Guest?,
 ) -> Bool {
   opaque
 
-  @is_candidate(guest, allowance, placement.layout) and every rival: Layout {
-    if @is_candidate(guest, allowance, rival) and rival.cpu_nodes() == placement.cpu_nodes {
+  @is_candidate(guest, allowance, placement.layout, cell) and every rival: Layout {
+    if @is_candidate(guest, allowance, rival, cell) and rival.cpu_nodes() == placement.cpu_nodes {
       placement.score.total.units <= @total_of(guest, rival)
     }
   }
@@ -280,11 +298,12 @@ pub spec fn Host.leaves_nothing_out(
   allowance: Int,
   count: Int,
   placements: [Placement],
+  cell: Guest?,
 ) -> Bool {
   opaque
 
   every layout: Layout {
-    if @is_candidate(guest, allowance, layout) {
+    if @is_candidate(guest, allowance, layout, cell) {
       accounts_for(placements, count, @total_of(guest, layout), layout.cpu_nodes())
     }
   }
@@ -332,14 +351,17 @@ pub spec fn Host.explains(
   placements: [Placement],
   rejections: [Rejection],
 ) -> Bool {
+  @rejects_the_unused(placements, rejections) and every rejection in rejections {
+    @is_true_of(rejection.node, guest, allowance, placements, rejection.reason)
+  }
+}
+
+spec fn Host.rejects_the_unused(self, placements: [Placement], rejections: [Rejection]) -> Bool {
   (every node in 0..@nodes.size {
     is_used(node, placements) or any rejection in rejections { rejection.node == node }
   })
     and rejections.strictly_sorted((a, b) => a.node < b.node)
-    and every rejection in rejections {
-      not is_used(rejection.node, placements)
-        and @is_true_of(rejection.node, guest, allowance, placements, rejection.reason)
-    }
+    and every rejection in rejections { not is_used(rejection.node, placements) }
 }
 
 spec fn is_used(node: Int, placements: [Placement]) -> Bool {
@@ -386,7 +408,7 @@ spec fn Host.alone_on(self, node: Int, guest: Guest) -> Layout {
 }
 
 pub spec fn has_tried_all(rejections: [Rejection]) -> Bool {
-  every rejection in rejections { rejection.reason is not :not_tried }
+  every rejection in rejections { rejection.reason is not :not_tried | :cell_not_tried }
 }
 
 spec fn is_shortfall(nodes: [Node], guest: Guest, allowance: Int, lacking: Shortfall) -> Bool {
@@ -400,6 +422,12 @@ spec fn room_of(node: Node, allowance: Int) -> Int { max(node.free_memory + allo
 spec fn Host.satisfies(self, request: Request, placement: Placement) -> Bool {
   @is_placement_of(request.guest, placement) and @stays_within(placement.layout, request.allowance)
 }
+
+spec fn Host.is_candidate_for(self, request: Request, layout: Layout) -> Bool {
+  @is_candidate(request.guest, request.allowance, layout, request.cell())
+}
+
+spec fn Request.cell(self) -> Guest? { @split?.cell }
 
 spec fn Host.is_memory_for(self, request: Request, memory: [Memory]) -> Bool {
   memory.size == @nodes.size
@@ -418,24 +446,22 @@ spec fn Host.is_branch(self, guest: Guest, branch: Branch) -> Bool {
     and branch.cores == branch.cpu_nodes.sum(node => @cores_of(node))
     and (every node in branch.cpu_nodes { @nodes[node].free_cores <= branch.largest })
     and (branch.largest > 0 or branch.cpu_nodes.size == 0)
+    and (branch.largest == 0 or any node in branch.cpu_nodes { @cores_of(node) == branch.largest })
     and 0 <= branch.cores - branch.largest < guest.cpus
     and branch.cpu_nodes.size <= branch.cores - branch.largest + 1
 }
 
-// With all the higher nodes, the branch has cores enough, and its largest node can be the one that
-// isn't filled.
+// With all the higher nodes, the branch has cores enough.
 spec fn Host.has_a_placement(self, guest: Guest, branch: Branch) -> Bool {
   0 <= branch.next_node() <= @nodes.size
     and guest.cpus <= branch.cores + @nodes[branch.next_node()..].sum(it => it.free_cores)
-    and (branch.largest == 0 or any node in branch.cpu_nodes { @cores_of(node) == branch.largest })
 }
 
 spec fn Host.cores_of(self, node: Int) -> Int { @nodes.get(node)?.free_cores else 0 }
 
 // The layout is a candidate, and its lowest nodes are the branch's.
 spec fn Host.is_in_branch(self, request: Request, branch: Branch, layout: Layout) -> Bool {
-  @is_candidate(request.guest, request.allowance, layout)
-    and branch.cpu_nodes.is_prefix_of(layout.cpu_nodes())
+  @is_candidate_for(request, layout) and branch.cpu_nodes.is_prefix_of(layout.cpu_nodes())
 }
 
 spec fn Host.is_bound_for(self, request: Request, branch: Branch, bound: Points) -> Bool {

@@ -1,0 +1,197 @@
+// Why the search of a trimmed host gives the right ranking in cells for the real one.
+
+part of numa
+
+// The same nodes can hold a cell on both hosts, and would be overcommitted by as much.
+spec fn Host.is_trimmed_from(self, host: Host, cell: Guest, allowance: Int) -> Bool {
+  @distances == host.distances
+    and @load_costs == host.load_costs
+    and @nodes.size == host.nodes.size
+    and every number, node in @nodes {
+      if has_room_for_cell(host.nodes[number], cell, allowance) {
+        node.free_cores == cell.cpus
+          and node.free_memory == min(host.nodes[number].free_memory, cell.memory)
+      } else {
+        node.free_cores == 0
+      }
+    }
+}
+
+proof fn holders_have_room(nodes: [Node], cell: Guest, allowance: Int) {
+  spec holders = holder_count(nodes, cell, allowance)
+
+  claim nodes.sum(node => node.free_cores) >= holders * cell.cpus
+  claim nodes.sum(node => room_of(node, allowance)) >= holders * cell.memory
+
+  if nodes.size > 0 { holders_have_room(nodes[..nodes.size - 1], cell, allowance) }
+}
+
+proof fn cells_that_fit_have_room(host: Host, guest: Guest, allowance: Int, count: Int) {
+  claim if host.fits_in_cells(guest, allowance, count) { has_room(host.nodes, guest, allowance) }
+
+  if guest.is_divided_by(count) { holders_have_room(host.nodes, guest.share(count), allowance) }
+}
+
+proof fn trimming_keeps_room(
+  host: Host,
+  trimmed: Host,
+  guest: Guest,
+  allowance: Memory,
+  count: Int,
+) {
+  require host.fits_in_cells(guest, allowance, count)
+  require trimmed.is_trimmed_from(host, guest.share(count), allowance)
+  claim has_room(trimmed.nodes, guest, allowance)
+
+  prove holder_count(trimmed.nodes, guest.share(count), allowance)
+    == holder_count(host.nodes, guest.share(count), allowance)
+
+  cells_that_fit_have_room(trimmed, guest, allowance, count)
+}
+
+// A layout in cells has one node for each cell, and each of them can hold one.
+proof fn candidate_has_all_cells(
+  host: Host,
+  guest: Guest,
+  allowance: Int,
+  split: Split,
+  layout: Layout,
+) {
+  require split.is_of(guest) and host.is_candidate(guest, allowance, layout, split.cell)
+  claim layout.cpu_nodes().size == split.count and host.fits_in_cells(guest, allowance, split.count)
+
+  sum_by_visits(layout.cpus, layout.cpu_nodes(), node => node)
+  prove layout.cpus.sum() == layout.cpu_nodes().size * split.cell.cpus
+  cells_need_holders(host.nodes, layout.cpus, split.cell, allowance)
+}
+
+proof fn cells_need_holders(nodes: [Node], cpus: [Cores], cell: Guest, allowance: Int) {
+  require cpus.size == nodes.size and every number, node in nodes {
+    cpus[number] == 0 or (cpus[number] == cell.cpus and has_room_for_cell(node, cell, allowance))
+  }
+
+  claim cpus.sum() <= holder_count(nodes, cell, allowance) * cell.cpus
+
+  if nodes.size > 0 {
+    cells_need_holders(nodes[..nodes.size - 1], cpus[..nodes.size - 1], cell, allowance)
+  }
+}
+
+// A set of nodes has one for each cell, if it has a candidate or has just enough cores.
+proof fn cells_are_tried(host: Host, request: Request, split: Split, cpu_nodes: [Size]) {
+  require request.split == split and host.is_trimmed_for(request) and host.is_node_set(cpu_nodes)
+  claim every rival: Layout {
+    if host.is_candidate_for(request, rival) { rival.cpu_nodes().size == split.count }
+  } by {
+    candidate_has_all_cells(host, request.guest, request.allowance, split, rival)
+  }
+
+  claim if 0 <= cpu_nodes.sum(node => host.cores_of(node)) - request.guest.cpus < split.cell.cpus {
+    cpu_nodes.size == split.count
+  }
+
+  prove cpu_nodes.sum(node => host.cores_of(node)) == cpu_nodes.size * split.cell.cpus
+}
+
+// A set of nodes has only one layout in cells.
+proof fn cells_are_the_only_layout(
+  host: Host,
+  request: Request,
+  cell: Guest,
+  placement: Placement,
+) {
+  require host.satisfies(request, placement) and placement.layout.is_made_of(cell)
+  claim host.is_best_on_its_nodes(request.guest, request.allowance, placement, cell)
+
+  prove every rival: Layout {
+    if host.is_candidate(request.guest, request.allowance, rival, cell)
+        and rival.cpu_nodes() == placement.cpu_nodes {
+      placement.score.total.units <= host.total_of(request.guest, rival)
+    }
+  } by {
+    prove rival.cpus == placement.layout.cpus
+    prove rival.memory == placement.layout.memory
+  }
+}
+
+proof fn trimming_keeps_costs(host: Host, trimmed: Host, layout: Layout) {
+  require trimmed.distances == host.distances and trimmed.load_costs == host.load_costs
+  require host.is_shaped_for(layout)
+  claim trimmed.cost_of(layout) == host.cost_of(layout)
+  claim range_list(0, host.nodes.size).sum(to => trimmed.distance_cost(layout, to))
+    == range_list(0, host.nodes.size).sum(to => host.distance_cost(layout, to))
+}
+
+proof fn trimming_keeps_placement(
+  host: Host,
+  trimmed: Host,
+  request: Request,
+  split: Split,
+  placement: Placement,
+) {
+  require split.is_of(request.guest)
+    and trimmed.is_trimmed_from(host, split.cell, request.allowance)
+  require trimmed.satisfies(request, placement)
+  require trimmed.is_best_on_its_nodes(request.guest, request.allowance, placement, split.cell)
+  claim host.satisfies(request, placement)
+  claim placement.layout.is_made_of(split.cell) and placement.cpu_nodes.size == split.count
+
+  trimming_keeps_costs(host, trimmed, placement.layout)
+  candidate_has_all_cells(trimmed, request.guest, request.allowance, split, placement.layout)
+  same_members_sorted(placement.cpu_nodes, placement.layout.cpu_nodes(), (a, b) => a < b)
+}
+
+proof fn trimming_leaves_nothing_out(
+  host: Host,
+  trimmed: Host,
+  guest: Guest,
+  allowance: Memory,
+  cell: Guest,
+  count: Int,
+  placements: [Placement],
+) {
+  require trimmed.is_trimmed_from(host, cell, allowance)
+  require trimmed.leaves_nothing_out(guest, allowance, count, placements, cell)
+  claim host.leaves_nothing_out(guest, allowance, count, placements, cell)
+
+  prove every layout: Layout {
+    if host.is_candidate(guest, allowance, layout, cell) {
+      accounts_for(placements, count, host.total_of(guest, layout), layout.cpu_nodes())
+    }
+  } by {
+    prove trimmed.is_candidate(guest, allowance, layout, cell)
+    trimming_keeps_costs(host, trimmed, layout)
+  }
+}
+
+proof fn too_few_nodes_leave_nothing_out(
+  host: Host,
+  guest: Guest,
+  allowance: Int,
+  split: Split,
+  count: Int,
+) {
+  require split.is_of(guest) and not host.fits_in_cells(guest, allowance, split.count)
+  claim host.leaves_nothing_out(guest, allowance, count, [], split.cell)
+
+  prove every layout: Layout { not host.is_candidate(guest, allowance, layout, split.cell) } by {
+    if host.is_candidate(guest, allowance, layout, split.cell) {
+      candidate_has_all_cells(host, guest, allowance, split, layout)
+    }
+  }
+}
+
+// No placement is on the same nodes as a candidate that uses this one.
+proof fn node_without_cell_is_outranked(
+  host: Host,
+  request: Request,
+  cell: Guest,
+  count: Int,
+  placements: [Placement],
+  node: Size,
+) {
+  require host.leaves_nothing_out(request.guest, request.allowance, count, placements, cell)
+  require every placement in placements { host.satisfies(request, placement) }
+  require not is_used(node, placements)
+  claim host.is_outranked(node, request.guest, request.allowance, cell, placements)
+}
