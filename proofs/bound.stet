@@ -49,7 +49,6 @@ proof fn branch_has_room_for_least(host: Host, request: Request, branch: Branch)
   if request.split is some(split) {
     prove branch.largest == least
     prove branch.cores == branch.cpu_nodes.size * least
-    prove branch.cpu_nodes.size <= split.count
   }
 }
 

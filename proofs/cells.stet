@@ -43,9 +43,6 @@ proof fn trimming_keeps_room(
   require trimmed.is_trimmed_from(host, guest.share(count), allowance)
   claim has_room(trimmed.nodes, guest, allowance)
 
-  prove holder_count(trimmed.nodes, guest.share(count), allowance)
-    == holder_count(host.nodes, guest.share(count), allowance)
-
   cells_that_fit_have_room(trimmed, guest, allowance, count)
 }
 

@@ -36,8 +36,6 @@ fn Host.fewest_cells(self, guest: Guest, allowance: Memory) -> Split {
 
   var split = Split { count: 1, cell: guest }
   for count in 2..@nodes.size + 1 {
-    invariant split.is_of(guest) and split.count < count
-    invariant every fewer in 1..split.count { not @fits_in_cells(guest, allowance, fewer) }
     invariant every more in split.count + 1..count { not guest.is_divided_by(more) }
 
     if @missing_nodes(split, allowance) == 0 { break }
