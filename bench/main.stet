@@ -9,11 +9,12 @@ type Topology = flat | tiered | scrambled
 // A quiet host's nodes differ only slightly in load, which gives the search many near ties.
 type State = idle | quiet | busy
 
+// CELLS is a number, `fewest`, or `packed` for none.
 data Usage {}
 
 Usage is Shown {
   fn text(self) -> Text {
-    "usage: bench NODES flat|tiered|scrambled idle|quiet|busy CPUS GIB [CELLS|fewest|packed [STEPS]]"
+    "usage: bench NODES flat|tiered|scrambled idle|quiet|busy CPUS GIB [CELLS [STEPS]]"
   }
 }
 
@@ -56,7 +57,7 @@ fn main() {
 
   var options = Options {}
   if args.get(5) is some(cells) and cells != "packed" {
-    options.cells = some(if cells == "fewest" { :fewest } else { :exactly(number(cells)) })
+    options.cells = if cells == "fewest" { :fewest } else { :exactly(number(cells)) }
   }
 
   if args.get(6) is some(steps) { options.max_steps = number(steps) }

@@ -39,7 +39,7 @@ fn Host.fewest_cells(self, guest: Guest, allowance: Memory) -> Split {
     invariant every more in split.count + 1..count { not guest.is_divided_by(more) }
 
     if @missing_nodes(split, allowance) == 0 { break }
-    split = guest.split(count) catch _ { continue }
+    split = guest.split(count) catch _ { continue }  // It doesn't divide the guest.
   }
 
   split
@@ -133,10 +133,9 @@ fn Host.rank_in_cells(
   Ranking { placements, rejections, is_cut_short }
 }
 
-// The host as a guest in cells sees it. A node has the cores for exactly one cell, or has none if
-// it can't hold one, so the sets of nodes that the search fills are just the sets that hold the
-// cells. Memory that a cell can't use is dropped too, so that nodes which differ only in that are
-// twins.
+// The host as a guest in cells sees it. A node has exactly one cell's cores, or none if it can't
+// hold a cell, so every set that the search fills has one node for each cell. Spare memory is
+// dropped too, which makes more of the nodes twins.
 fn Host.trimmed_to(self, cell: Guest, allowance: Memory) -> Host {
   claim result.is_trimmed_from(self, cell, allowance)
 

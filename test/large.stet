@@ -42,14 +42,13 @@ fn place_within(limit: Duration, host: Host, guest: Guest, options: Options) -> 
 
 fn check_cells_on_64_nodes() {
   host = idle_host(64, (from, to) => min(by_socket(from, to), 21))
-  four =
-    place_within(10s, host, Guest { cpus: 32, memory: 128 }, Options { cells: some(:exactly(4)) })
+  four = place_within(10s, host, Guest { cpus: 32, memory: 128 }, Options { cells: :exactly(4) })
   if four.placements.map(it => it.cpu_nodes) != [[0, 1, 2, 3], [4, 5, 6, 7], [8, 9, 10, 11]]
       or four.placements.any(it => it.score.total != 11.5) {
     fail WrongRanking { host: "64 nodes, in four cells" }
   }
 
-  options = Options { cells: some(:fewest), max_steps: 0 }
+  options = Options { cells: :fewest, max_steps: 0 }
   layout = place_within(10s, host, Guest { cpus: 256, memory: 1_024 }, options).placements[0].layout
   if layout.cpus.count(cpus => cpus == 8) != 32
       or layout.memory != layout.cpus.map(cpus => 4 * cpus) {
@@ -62,7 +61,7 @@ fn check_cells_on_16_nodes() {
   host = idle_host(16, (from, to) => if from == to { 65_535 } else { scrambled(from, to) })
   for count in 1..=16 {
     guest = Guest { cpus: 8 * count, memory: 32 * count }
-    ranking = place_within(1s, host, guest, Options { cells: some(:exactly(count)) })
+    ranking = place_within(1s, host, guest, Options { cells: :exactly(count) })
     if ranking.is_cut_short or ranking.placements[0].cpu_nodes.size != count {
       fail WrongRanking { host: "16 nodes, in {count} cells" }
     }

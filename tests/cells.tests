@@ -1,9 +1,9 @@
 import numa { CellError, Guest, Host, Layout, Options, Points, Ranking, Shortfall }
 import ./samples { node, sockets_of }
 
-const fewest: Options = Options { cells: some(:fewest) }
+const fewest: Options = Options { cells: :fewest }
 
-fn in_cells(count: Int) -> Options { Options { cells: some(:exactly(count)) } }
+fn in_cells(count: Int) -> Options { Options { cells: :exactly(count) } }
 
 fn places(ranking: Ranking) -> List<(List<Size>, Points)> {
   ranking.placements.map(placement => (placement.cpu_nodes, placement.score.total))

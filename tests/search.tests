@@ -64,7 +64,7 @@ test "a search for cells takes exactly the steps that it's allowed" {
   host = flat_host(List.filled(8, Node { free_cores: 4, free_memory: 4 }))
   guest = Guest { cpus: 1, memory: 1 }
   max_steps = each(0..=10)
-  options = Options { count: 99, max_steps, cells: some(:fewest) }
+  options = Options { count: 99, max_steps, cells: :fewest }
   ranking = each(host.place(guest, options), host.place_overcommitted(guest, 1, options))
   expect ranking.placements.size == (max_steps - 1).clamp(1, 8)
   expect ranking.is_cut_short == (max_steps < 9)
