@@ -55,12 +55,7 @@ None.
 - A node's busyness is rounded to the nearest millionth, so loads that differ by less may tie.
 - Each set of nodes that the search looks at counts against `max_steps`, including the empty set
   that it starts from and sets that are too small for the guest.
-- The fewest cells that fit is the smallest number that divides both the CPUs and the memory, and
-  for which enough nodes can each hold a cell. In the marked call that counts the allowance, so it
-  may overcommit a few cells where more would fit in free memory. If no number fits, the answer is
-  that for the largest that divides both and isn't above the number of nodes.
-- In cells, an unused node gets the first of these reasons that's true: the whole host is too small,
-  the node is full, it can't hold a cell, too few nodes can, or it's outranked. A search that was
-  cut short never says that a node is outranked, only that it stopped first.
+- In the marked call, the allowance counts toward the fewest cells that fit. So it may overcommit a
+  few cells where more would fit in free memory.
 - What a node lacks for a cell is counted as it is for a whole guest. A node that's overcommitted
   beyond the allowance has no memory to give, so it lacks the cell's memory and no more.

@@ -48,6 +48,8 @@ demo/main.stet is a small scheduler that places one guest after another. Build i
 | `host.place_overcommitted(guest, allowance, options)` | The same, but a node's free memory may fall to `allowance` below zero. |
 | `host.score(layout)` | Scores a layout of your own, whether or not it would fit. |
 
+- Both placement calls can fail with a `CellError`, though only if you give a number of cells. So a
+  function that lists its failures, as a package's `pub` ones must, has to list or catch that.
 - A host has at least one node, and a distance for each pair. A node's number is its position in the
   list, and `distances[a][b]` is from a CPU on a to memory on b.
 - Memory is in any one unit that you like. Free memory is negative on a node that's overcommitted.
@@ -75,10 +77,10 @@ node's `b / (1 + b)` below. `load` is the rest of the total, so it may be rounde
 
 ## Rankings
 
-A ranking has the best three placements, or as many as `count` asks for. Its first is the best
-layout there is. So that the rest are real alternatives, each runs the CPUs on a different set of
-nodes, takes all the free cores of all but one of them, and has the best memory for those CPUs.
-Ties go to the lowest `cpu_nodes`, so `[0, 3]` comes before `[1, 2]`.
+A ranking has the best three placements, or as many as `count` asks for. Unless you ask for cells,
+its first is the best layout there is. So that the rest are real alternatives, each runs the CPUs on
+a different set of nodes, takes all the free cores of all but one of them, and has the best memory
+for those CPUs. Ties go to the lowest `cpu_nodes`, so `[0, 3]` comes before `[1, 2]`.
 
 Each node that no placement in the ranking uses is rejected.
 
@@ -107,6 +109,73 @@ these times, most with bench/main.stet:
 
 `count` is meant to be small. Asking for all 184,756 placements on 20 nodes took 38 s.
 
+## Cells
+
+A guest that's wider than a node gets whatever scores best, which may leave some of its CPUs with no
+local memory. To give it equal cells instead, set `cells` in the options of either call. Each cell
+has an equal share of the CPUs and of the memory, and sits whole on a node of its own.
+
+```stet
+import sim/numa { Guest, Host, Node, Options }
+
+fn main() {
+  socket = Node { free_cores: 24, free_memory: 256 }
+  nodes = [socket, socket, Node { free_cores: 12, free_memory: 256 }]
+  host = Host.new(nodes, [[10, 21, 21], [21, 10, 21], [21, 21, 10]])
+
+  // `:exactly(2)` gives the same answer here.
+  ranking = host.place(Guest { cpus: 32, memory: 128 }, Options { cells: :fewest })
+  for placement in ranking.placements {
+    layout = placement.layout
+    Console.print("CPUs {layout.cpus}, memory {layout.memory}, score {placement.score.total}")
+  }
+
+  for rejection in ranking.rejections {
+    Console.print("not node {rejection.node}: {rejection.reason}")
+  }
+}
+```
+```
+CPUs [16, 16, 0], memory [64, 64, 0], score 15.500000
+not node 2: it's short of 4 cores to hold a cell
+```
+
+- `:exactly(n)` asks for n cells, where n is 1 or more. If n doesn't divide the guest, the call
+  fails with `:cpus_do_not_divide`, or else `:memory_does_not_divide`, whatever the host.
+- `:fewest` asks for the smallest number that divides both and for which enough nodes can each hold
+  a cell, even if more would score better. If there's none, you get the answer for the largest
+  number that divides both and isn't above the number of nodes.
+- A node can hold a cell if it has the free cores and the free memory for one. Only the marked call
+  adds its allowance.
+- Every set of that many such nodes is a candidate, packed or not. Scores, order, ties, `count` and
+  `max_steps` work as above, and `max_steps` never changes the number of cells.
+
+A node that no placement uses gets the first of these reasons that's true.
+
+| Reason | It means |
+|-|-|
+| `:host_too_small(shortfall)`, `:full` | The same as without cells. |
+| `:too_small_for_cell(shortfall)` | It lacks this much for one cell. |
+| `:too_few_nodes(missing)` | It could hold a cell, but this many more nodes would have to as well. |
+| `:cell_outranked` | It could hold a cell, but every candidate that uses it ranks behind all of the placements. |
+| `:cell_not_tried` | It could hold a cell, but the search was cut short. This then takes the place of `:cell_outranked`. |
+
+The search is exact here too, so set `max_steps` on a large host. We measured these times for the
+best three, on idle, nearly idle and busy hosts, most with bench/main.stet:
+
+| Host | Cells | Time |
+|-|-|-|
+| 16 nodes | any that we tried | under 0.05 s |
+| 64 nodes in sockets | up to 16 | mostly under 0.3 s, and 1 s at worst |
+| 64 nodes in sockets | 32 | 0.1 s if they're idle, and otherwise over 2 minutes |
+| 64 nodes, with patternless distances | 4 or 8 | 0.4 s or over 2 minutes |
+| 64 nodes of either kind | 8 to 48 | under 0.05 s with 1,000 steps |
+| 256 nodes in sockets | 4 or 8 | 0.1 to 4 s |
+| 1,024 nodes in sockets | 1 or 2 | 0.1 to 1 s |
+| 1,024 nodes in sockets | 4 | 1 s if they're busy, 19 s if idle, and 98 s if nearly idle |
+| 1,024 nodes in sockets | 32 | 9 to 49 s with 1,000 steps |
+| 1,024 nodes in sockets | 128 or 512 | 82 s or over 2 minutes, even with 1 step |
+
 ## Overcommitting memory
 
 `place_overcommitted` is the only call that gives a node more memory than it has free, and each
@@ -117,8 +186,8 @@ it without a grant, and a program can keep it to one module with a line in its l
 
 ## What's proved
 
-The claims are at the top of each call. src/rules.stet defines their terms, and proofs/ has the
-longer arguments. They hold for every host and guest, whatever its size.
+The claims are at the top of each call. src/rules.stet and src/cell_rules.stet define their terms,
+and proofs/ has the longer arguments. They hold for every host and guest, whatever its size.
 
 **Hosts and scores**
 
@@ -132,32 +201,46 @@ longer arguments. They hold for every host and guest, whatever its size.
 - A score is never negative, its parts add up to its total, and it follows the formula above.
 - Moving memory to a node whose mean distance from the guest's CPUs is lower never raises the score.
 
-**Every ranking, from either call, even if it's cut short**
+**Every ranking, from either call, in cells or not, even if it's cut short**
 
 - No placement gives a node more CPUs than it has free cores. `place` never gives a node more
   memory than it has free, and `place_overcommitted` stays within its allowance.
-- There's a placement exactly when the host has room for the guest.
 - A placement holds exactly the guest's CPUs and memory, and its `cpu_nodes`, `overcommit` and score
   agree with its layout.
-- Each placement is *packed*, which means that it takes all the free cores of all but one of its
-  CPUs' nodes. No packed layout that fits on the same nodes scores less.
 - A ranking is in order of score and then of `cpu_nodes`, never has the same `cpu_nodes` twice, and
   is no longer than `count`.
 - Every node is either used or rejected once, in order of number. A shortfall is exact, and a full
-  node has nothing to give. An outranked node reports the score of the guest on that node alone,
-  and every placement ranks ahead of that, ties included. A node is `:not_tried` only if it has
-  room for the guest and would rank ahead of some placement.
+  node has nothing to give. No node is `:not_tried` or `:cell_not_tried` unless the search was cut
+  short.
 - The search is only cut short once it has taken `max_steps` steps, and takes no more unless it has
   no placement yet. Even then, it takes at most one step more than the host has nodes.
 - The call ends and doesn't panic. Nothing is proved about its time or memory.
 
-**A ranking that isn't cut short**
+**Without cells**
 
-- No layout that fits, packed or not, scores less than the first placement.
-- Nothing is left out. For each packed layout that fits, the ranking either has a placement on the
-  same nodes that's at least as good, or has `count` placements that all score less or tie on lower
-  nodes.
-- No node is `:not_tried`.
+- The call doesn't fail, and there's a placement exactly when the host has room for the guest.
+- Each placement is *packed*, which means that it takes all the free cores of all but one of its
+  CPUs' nodes. No packed layout that fits on the same nodes scores less.
+- An outranked node reports the score of the guest on that node alone, and every placement ranks
+  ahead of that, ties included. A node is `:not_tried` only if it has room for the guest and would
+  rank ahead of some placement.
+- Unless the search is cut short, no layout that fits, packed or not, scores less than the first
+  placement.
+- Unless it's cut short, nothing is left out. For each packed layout that fits, the ranking either
+  has a placement on the same nodes that's at least as good, or has `count` placements that all
+  score less or tie on lower nodes.
+
+**In cells**
+
+- The call fails exactly when you give a number that doesn't divide the guest, and blames the CPUs
+  exactly when it doesn't divide them.
+- A placement has the number of cells that you gave, or the one that `:fewest` means, whatever
+  `max_steps` is. Each node has exactly one cell's CPUs and memory, or nothing.
+- There's a placement exactly when enough nodes can each hold a cell.
+- Unless the search is cut short, each candidate is either in the ranking, or ranks behind all
+  `count` of its placements.
+- A rejection gives the first reason that's true, with the exact number of nodes that are missing.
+  Only a search that's cut short may say `:cell_not_tried` of a node that's outranked.
 
 The compiler also checks that `place` doesn't use the marked call, and that no other public function
 goes round those two to reach the search or the code that hands out memory. It wouldn't stop a new
@@ -178,4 +261,6 @@ Only the ranges of the whole numbers that you pass in, where you build them.
   from either call and even if it's cut short. The two are compared on small hosts.
 - Which error a bad host or layout gets, the wording of errors and reasons, the default weights and
   options, and adding, subtracting and scaling loads.
-- That the search skips enough to finish on large hosts, for a few of up to 1,024 nodes.
+- That the search skips enough to finish on large hosts, for a few of up to 1,024 nodes. In cells,
+  test/large.stet allows a second for each number of cells on one hard host of 16 nodes, and ten
+  seconds for each of two requests on 64.
