@@ -2,13 +2,17 @@
 
 ## Open questions
 
-None.
+- Should `start` be able to overcommit a node's memory? The ticket "Start and stop a guest on a
+  host" only refuses what's outside the limits on a host, and those allow negative free memory. But
+  then any caller could overcommit with a layout of their own, against rule 1 and SPEC.md. So for
+  now `start` refuses such a layout, and a second marked call, `start_overcommitted`, takes it with
+  an allowance. A program that keeps `place_overcommitted` to one module needs a line for each.
 
 ## Rules that must always hold
 
-1. No node is given more CPUs than it has free cores. Unless I make the marked call, no node is
-   given more memory than it has free.
-2. The marked call overcommits a node by no more than I allowed, and tells me by how much.
+1. No node is given more CPUs than it has free cores. Unless I make a marked call, no node is given
+   more memory than it has free. That goes for starting a guest as well as for placing one.
+2. A marked call overcommits a node by no more than I allowed, and tells me by how much.
 3. A placement holds my whole guest. Without cells, I get a placement if the host has room for the
    guest. In cells, I get one exactly when enough nodes can each hold a cell.
 4. A score is never negative, and its parts add up to it.
@@ -28,6 +32,15 @@ None.
     is.
 12. A number of cells that doesn't divide the CPUs, or else the memory, is an error that says which,
     whatever the host. It's never a panic.
+13. Starting a guest takes its layout off each node's free cores and free memory, and adds the load
+    of its CPUs there. Stopping one does the reverse. The host that I began with stays as it was.
+14. The host that I get back ranks and scores exactly as one that I describe afresh with its nodes
+    and the same distances and weights.
+15. Stopping a guest that I've just started gives back exactly the free cores and free memory that I
+    had.
+16. Starting or stopping a layout that can't be scored gives the error that scoring it does. If a
+    node would end up outside the limits on a host, the error names the lowest such node. It's never
+    a panic.
 
 ## Other rules
 
@@ -39,8 +52,8 @@ None.
   the smallest step in distance, so that rule 5 holds even for a move to a busier node.
 - "Closer" means a lower mean distance over all of the guest's CPUs.
 - Ties compare the nodes that run the CPUs, lowest first, as words are compared in a dictionary.
-- Without cells, `place` and the marked call offer only packed layouts, which take all the free
-  cores of all but one of their CPUs' nodes. That's so even where another layout would tie, as
+- Without cells, `place` and `place_overcommitted` offer only packed layouts, which take all the
+  free cores of all but one of their CPUs' nodes. That's so even where another layout would tie, as
   `[0, 1, 2]` may with `[0, 2]`, or would beat the second or third placement.
 - The search is exact unless I set `max_steps`, which bounds steps and not time. There's no default
   limit, and it needn't be quick on hundreds of nodes.
@@ -59,3 +72,10 @@ None.
   few cells where more would fit in free memory.
 - What a node lacks for a cell is counted as it is for a whole guest. A node that's overcommitted
   beyond the allowance has no memory to give, so it lacks the cell's memory and no more.
+- When I start or stop a guest, a node that would break several limits is blamed for its cores, then
+  its memory, then its load. Overcommitting is only reported if every node is within the limits.
+- The load for each CPU has no limits of its own, and may be negative. Only the loads that the nodes
+  end up with are judged. A node with none of the guest's CPUs keeps its load, even if the one that
+  I give is infinite or not a number.
+- Starting a guest rounds a load up, and not to the nearest float, where stopping the guest would
+  otherwise leave it below -0.000001 and break rule 15.
