@@ -13,6 +13,7 @@ part src/bound
 part src/twins
 part src/cells
 part src/rejection
+part src/change
 part src/rules
 part src/cell_rules
 part proofs/sums
@@ -149,6 +150,18 @@ pub restricted fn Host.place_overcommitted(
 
   cells = options.cells else return @rank(Request { guest, allowance }, options)
   @rank_in_cells(guest, allowance, @split(guest, allowance, cells), options)
+}
+
+// Returns the host as it is once a guest runs with this layout, where each of its CPUs adds
+// `load_per_cpu` to its node. It fails if that would give a node more memory than it has free.
+pub fn Host.start(self, layout: Layout, load_per_cpu: Load = Load {}) -> Host
+    fails LayoutError | NodeError uses nothing {
+  host = @after_start(layout, load_per_cpu)
+  for number, node in host.nodes {
+    if layout.memory[number] > 0 and node.free_memory < 0 { fail NodeError.overcommitted(number) }
+  }
+
+  host
 }
 
 // A guest, how far below zero it may take a node's free memory, and its cells if it has any.

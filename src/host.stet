@@ -23,6 +23,7 @@ pub data Node { free_cores: Cores, free_memory: FreeMemory, load: Load = Load {}
 pub type Host {
   pub readonly nodes: List<Node>,
   pub readonly distances: List<List<Distance>>,
+  pub readonly weights: Load,
   load_costs: List<LoadCost>,
 }
   claim @nodes.size > 0 and @load_costs.size == @nodes.size and @distances.size == @nodes.size
@@ -67,5 +68,5 @@ pub fn Host.new(nodes: [Node], distances: [List<Distance>], weights: Load = defa
     load_costs.push(load.cost(weights))
   }
 
-  Host { nodes, distances, load_costs }
+  Host { nodes, distances, weights, load_costs }
 }

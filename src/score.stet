@@ -51,6 +51,11 @@ pub fn Host.score(self, layout: Layout) -> Score fails LayoutError {
   claim succeeds == (@is_shaped_for(layout) and layout.holds_a_guest())
   claim if succeeds { @is_score_of(layout, result) }
 
+  @score_for(@guest_of(layout), layout)
+}
+
+// The guest that a layout holds. This fails if the layout can't be scored.
+fn Host.guest_of(self, layout: Layout) -> Guest fails LayoutError {
   if layout.cpus.size != @nodes.size or layout.memory.size != @nodes.size { fail :wrong_node_count }
 
   var cpus: i128 = 0, memory: i128 = 0
@@ -63,7 +68,7 @@ pub fn Host.score(self, layout: Layout) -> Score fails LayoutError {
 
   if not (1 <= cpus <= max_cores) { fail :bad_cpu_total }
   if not (1 <= memory <= max_memory) { fail :bad_memory_total }
-  @score_for(Guest { cpus: Int(cpus), memory: Int(memory) }, layout)
+  Guest { cpus: Int(cpus), memory: Int(memory) }
 }
 
 fn Host.score_for(self, guest: Guest, layout: Layout) -> Score {

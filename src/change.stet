@@ -1,0 +1,44 @@
+// How a host changes when a guest starts or stops.
+
+part of numa
+
+// Why a node can't be changed as a layout asks. Each case holds the node's number.
+pub type NodeError =
+  // The node's free cores, free memory or load would be outside the limits on describing a host.
+  | bad_cores(Size)
+  | bad_memory(Size)
+  | bad_load(Size)
+  // The node would be given more memory than it has free.
+  | overcommitted(Size)
+
+NodeError is Shown {
+  fn text(self) -> Text {
+    match self {
+      :bad_cores(node) => "node {node}'s free cores must stay from 0 to {max_cores}"
+      :bad_memory(node) => "node {node}'s free memory must stay from -{max_memory} to {max_memory}"
+      :bad_load(node) => "each part of node {node}'s load must stay from 0 to {max_quantity}"
+      :overcommitted(node) => "node {node}'s memory would be overcommitted by more than is allowed"
+    }
+  }
+}
+
+// This only keeps to the limits on describing a host, so it may overcommit a node.
+fn Host.after_start(self, layout: Layout, load_per_cpu: Load) -> Host
+    fails LayoutError | NodeError {
+  _ = @guest_of(layout)
+
+  var nodes = List<Node>()
+  for number, node in @nodes {
+    cpus = layout.cpus[number]
+    free_cores = Cores.of(node.free_cores - cpus) else fail NodeError.bad_cores(number)
+    free_memory =
+      FreeMemory.of(node.free_memory - layout.memory[number]) else fail NodeError.bad_memory(number)
+
+    // Zero times an infinite load isn't zero, and would get the wrong node blamed.
+    load = if cpus == 0 { node.load } else { node.load + load_per_cpu * F64(cpus) }
+    if not load.without_rounding_error().is_in_range() { fail NodeError.bad_load(number) }
+    nodes.push(Node { free_cores, free_memory, load })
+  }
+
+  Host.new(nodes, @distances, @weights) catch _ { panic("every node is within the limits") }
+}

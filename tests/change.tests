@@ -1,0 +1,116 @@
+// Starting and stopping guests.
+
+import numa {
+  Guest, Host, Layout, LayoutError, Load, Node, NodeError, Options, Points, default_weights,
+}
+import ./samples { node }
+
+const small = Guest { cpus: 4, memory: 16 }
+const eighth = Load { cpu: 0.125 }
+const most_memory = 1 << 56
+
+fn pair(first: Node, second: Node, weights: Load = default_weights) -> Host {
+  Host.new([first, second], [[10, 21], [21, 10]], weights)
+}
+
+fn idle_pair() -> Host { pair(node(8, 32), node(8, 32)) }
+
+// The node and the score of each of the small guest's placements.
+fn choices(host: Host) -> List<(Int, Points)> {
+  host.place(small).placements.map(it => (Int(it.cpu_nodes[0]), it.score.total))
+}
+
+test "starting a guest takes its share off a copy of the host" {
+  host = idle_pair()
+  layout = host.place(small).placements[0].layout
+  expect layout == Layout { cpus: [4, 0], memory: [16, 0] }
+
+  started = host.start(layout, eighth)
+  expect started.nodes == [node(4, 16, cpu_load: 0.5), node(8, 32)]
+  expect choices(started) == [(1, 10), (0, 15.208333)]
+  expect host.nodes == [node(8, 32), node(8, 32)] and choices(host)[0] == (0, 10)
+}
+
+test "the weights carry over" {
+  host = pair(node(8, 32), node(8, 32), weights: Load { cpu: 2.0 })
+  started = host.start(host.place(small).placements[0].layout, eighth)
+  expect choices(started) == [(1, 10), (0, 11.125)]
+}
+
+test "a layout of my own can fill a node, and adds no load unless I give one" {
+  started = idle_pair().start(Layout { cpus: [8, 2], memory: [32, 0] })
+  expect started.nodes == [node(0, 0), node(6, 32)]
+
+  ranking = started.place(small)
+  expect ranking.placements.map(it => it.layout) == [Layout { cpus: [0, 4], memory: [0, 16] }]
+  expect ranking.rejections.map(it => (it.node, it.reason)) == [(0, :full)]
+}
+
+test "a guest in cells can be started, and leaves no room for a second" {
+  host = pair(node(24, 256), node(24, 256))
+  wide = Guest { cpus: 32, memory: 128 }
+  options = Options { cells: :exactly(2) }
+  started = host.start(host.place(wide, options).placements[0].layout)
+  expect started.nodes == [node(8, 192), node(8, 192)]
+
+  ranking = started.place(wide, options)
+  expect ranking.placements.is_empty()
+  expect ranking.rejections.map(it => "{it.reason}")
+    == List.filled(2, "the whole host is short of 16 cores")
+}
+
+test "a node that's already overcommitted can still run CPUs" {
+  started = pair(node(8, -8), node(8, 32)).start(Layout { cpus: [4, 0], memory: [0, 16] })
+  expect started.nodes == [node(4, -8), node(8, 16)]
+}
+
+test "a plain start never gives a node more than it has free" {
+  expect idle_pair().start(Layout { cpus: [0, 9], memory: [0, 1] }) fails NodeError.bad_cores(1)
+  expect idle_pair().start(Layout { cpus: [1, 0], memory: [32, 33] }) fails NodeError.overcommitted(
+    1
+  )
+
+  expect pair(node(8, -8), node(8, 0))
+    .start(Layout { cpus: [1, 0], memory: [1, 1] }) fails NodeError.overcommitted(0)
+}
+
+test "a layout that can't be scored gives the error that scoring it does" {
+  (layout, error) = each(
+    (Layout { cpus: [4, 0, 0], memory: [16, 0, 0] }, LayoutError.wrong_node_count),
+    (Layout { cpus: [4, 0], memory: [16] }, LayoutError.wrong_node_count),
+    (Layout { cpus: [0, 0], memory: [16, 0] }, LayoutError.bad_cpu_total),
+    (Layout { cpus: [65_535, 1], memory: [16, 0] }, LayoutError.bad_cpu_total),
+    (Layout { cpus: [9, 0], memory: [0, 0] }, LayoutError.bad_memory_total),
+    (Layout { cpus: [4, 0], memory: [most_memory, 1] }, LayoutError.bad_memory_total),
+  )
+
+  expect idle_pair().score(layout) fails LayoutError(found) and found == error
+  expect idle_pair().start(layout) fails LayoutError(found) and found == error
+}
+
+test "the error names the lowest node that's outside the limits, whichever limit that is" {
+  layout = Layout { cpus: [2, 9], memory: [1, 0] }
+  expect idle_pair().start(layout, Load { memory: 500.1 }) fails NodeError.bad_load(0)
+  expect pair(node(8, -most_memory), node(8, 32)).start(layout) fails NodeError.bad_memory(0)
+
+  // Node 0 would be overcommitted, but that's within the limits.
+  expect pair(node(8, 0), node(8, 32)).start(layout) fails NodeError.bad_cores(1)
+}
+
+test "a bad load is blamed on a node that runs the guest's CPUs" {
+  bad = each(-0.001, 250.001, F64.max_value(), F64.infinity(), -F64.infinity(), F64.nan())
+  load = each(Load { cpu: bad }, Load { memory: bad }, Load { bandwidth: bad })
+  expect idle_pair().start(Layout { cpus: [0, 4], memory: [16, 0] }, load) fails NodeError.bad_load(
+    1
+  )
+}
+
+test "a node's errors say what's wrong" {
+  expect "{NodeError.bad_cores(1)}" == "node 1's free cores must stay from 0 to 65535"
+  expect "{NodeError.bad_memory(2)}"
+    == "node 2's free memory must stay from -72057594037927936 to 72057594037927936"
+
+  expect "{NodeError.bad_load(3)}" == "each part of node 3's load must stay from 0 to 1000"
+  expect "{NodeError.overcommitted(4)}"
+    == "node 4's memory would be overcommitted by more than is allowed"
+}
