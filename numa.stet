@@ -156,12 +156,19 @@ pub restricted fn Host.place_overcommitted(
 // `load_per_cpu` to its node. It fails if that would give a node more memory than it has free.
 pub fn Host.start(self, layout: Layout, load_per_cpu: Load = Load {}) -> Host
     fails LayoutError | NodeError uses nothing {
-  host = @after_start(layout, load_per_cpu)
+  host = @after(:start, layout, load_per_cpu)
   for number, node in host.nodes {
     if layout.memory[number] > 0 and node.free_memory < 0 { fail NodeError.overcommitted(number) }
   }
 
   host
+}
+
+// Returns the host as it is once a guest with this layout and load has left. A host keeps no list
+// of its guests, so this doesn't check that the guest was started.
+pub fn Host.stop(self, layout: Layout, load_per_cpu: Load = Load {}) -> Host
+    fails LayoutError | NodeError uses nothing {
+  @after(:stop, layout, load_per_cpu)
 }
 
 // A guest, how far below zero it may take a node's free memory, and its cells if it has any.

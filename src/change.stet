@@ -22,23 +22,47 @@ NodeError is Shown {
   }
 }
 
+type Change = start | stop
+
 // This only keeps to the limits on describing a host, so it may overcommit a node.
-fn Host.after_start(self, layout: Layout, load_per_cpu: Load) -> Host
+fn Host.after(self, change: Change, layout: Layout, load_per_cpu: Load) -> Host
     fails LayoutError | NodeError {
   _ = @guest_of(layout)
 
+  sign = if change == :start { -1 } else { 1 }
   var nodes = List<Node>()
   for number, node in @nodes {
     cpus = layout.cpus[number]
-    free_cores = Cores.of(node.free_cores - cpus) else fail NodeError.bad_cores(number)
-    free_memory =
-      FreeMemory.of(node.free_memory - layout.memory[number]) else fail NodeError.bad_memory(number)
+    free_cores = Cores.of(node.free_cores + sign * cpus) else fail NodeError.bad_cores(number)
+    free_memory = FreeMemory.of(node.free_memory + sign * layout.memory[number])
+      else fail NodeError.bad_memory(number)
 
-    // Zero times an infinite load isn't zero, and would get the wrong node blamed.
-    load = if cpus == 0 { node.load } else { node.load + load_per_cpu * F64(cpus) }
+    load = node.load.after(change, cpus, load_per_cpu)
     if not load.without_rounding_error().is_in_range() { fail NodeError.bad_load(number) }
     nodes.push(Node { free_cores, free_memory, load })
   }
 
   Host.new(nodes, @distances, @weights) catch _ { panic("every node is within the limits") }
+}
+
+fn Load.after(self, change: Change, cpus: Cores, load_per_cpu: Load) -> Load {
+  // Zero times an infinite load isn't zero, and would get the wrong node blamed.
+  if cpus == 0 { return self }
+
+  share = load_per_cpu * F64(cpus)
+  match change {
+    :start => Load {
+      cpu: add_reversibly(@cpu, share.cpu),
+      memory: add_reversibly(@memory, share.memory),
+      bandwidth: add_reversibly(@bandwidth, share.bandwidth),
+    }
+    :stop => self - share
+  }
+}
+
+// Adds a guest's share to one quantity of a load. A quantity that's at its lower limit could be
+// rounded below it on the way back, so that the guest couldn't be stopped. That sum is rounded up.
+fn add_reversibly(quantity: F64, share: F64) -> F64 {
+  sum = quantity + share
+  if sum - share < -max_rounding_error { sum.nextafter(F64.infinity()) } else { sum }
 }

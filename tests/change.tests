@@ -31,10 +31,20 @@ test "starting a guest takes its share off a copy of the host" {
   expect host.nodes == [node(8, 32), node(8, 32)] and choices(host)[0] == (0, 10)
 }
 
+test "stopping a guest gives its share back" {
+  layout = Layout { cpus: [4, 0], memory: [16, 0] }
+  started = idle_pair().start(layout, eighth)
+  expect started.stop(layout, eighth).nodes == [node(8, 32), node(8, 32)]
+  expect started.nodes == [node(4, 16, cpu_load: 0.5), node(8, 32)]
+}
+
 test "the weights carry over" {
   host = pair(node(8, 32), node(8, 32), weights: Load { cpu: 2.0 })
   started = host.start(host.place(small).placements[0].layout, eighth)
   expect choices(started) == [(1, 10), (0, 11.125)]
+
+  stopped = started.stop(Layout { cpus: [0, 1], memory: [0, 1] })
+  expect choices(stopped) == [(1, 10), (0, 11.125)]
 }
 
 test "a layout of my own can fill a node, and adds no load unless I give one" {
@@ -59,9 +69,42 @@ test "a guest in cells can be started, and leaves no room for a second" {
     == List.filled(2, "the whole host is short of 16 cores")
 }
 
-test "a node that's already overcommitted can still run CPUs" {
+test "a node that's already overcommitted can still run CPUs, and get memory back" {
   started = pair(node(8, -8), node(8, 32)).start(Layout { cpus: [4, 0], memory: [0, 16] })
   expect started.nodes == [node(4, -8), node(8, 16)]
+  expect started.stop(Layout { cpus: [2, 0], memory: [4, 0] }).nodes == [node(6, -4), node(8, 16)]
+}
+
+test "a load that rounding leaves just below zero is no error" {
+  layout = Layout { cpus: [1, 0], memory: [1, 0] }
+  (first, second) = (Load { cpu: 0.7 }, Load { cpu: 0.1 })
+  both = idle_pair().start(layout, first).start(layout, second)
+  emptied = both.stop(layout, first).stop(layout, second)
+  expect -1e-15 < emptied.nodes[0].load.cpu < 0.0
+  expect choices(emptied) == [(0, 10), (1, 10)]
+}
+
+test "a guest that's just been started can be stopped, even from a load that's at a limit" {
+  layout = Layout { cpus: [1, 0], memory: [1, 0] }
+  tenths = F64(each(1..100)) / 10.0
+  (before, added) = each((-0.000_001, tenths), (1000.0, -tenths))
+  ones = Load {} + 1
+  host = pair(Node { ..node(8, 32), load: ones * before }, node(8, 32))
+  load = ones * added
+  back = host.start(layout, load).stop(layout, load).nodes[0]
+  expect back.free_cores == 8 and back.free_memory == 32
+  expect (back.load.cpu - before).abs() < 1e-12
+}
+
+test "stopping a guest can't take a node outside the limits" {
+  expect idle_pair()
+    .stop(Layout { cpus: [0, 4], memory: [0, 16] }, eighth) fails NodeError.bad_load(1)
+
+  layout = Layout { cpus: [1, 1], memory: [1, 1] }
+  expect pair(node(65_535, 32), node(65_535, 32)).stop(layout) fails NodeError.bad_cores(0)
+  expect pair(node(8, 32), node(8, most_memory)).stop(layout) fails NodeError.bad_memory(1)
+  expect pair(node(65_534, 32), node(8, most_memory - 1)).stop(layout).nodes
+    == [node(65_535, 33), node(9, most_memory)]
 }
 
 test "a plain start never gives a node more than it has free" {
@@ -86,6 +129,7 @@ test "a layout that can't be scored gives the error that scoring it does" {
 
   expect idle_pair().score(layout) fails LayoutError(found) and found == error
   expect idle_pair().start(layout) fails LayoutError(found) and found == error
+  expect idle_pair().stop(layout) fails LayoutError(found) and found == error
 }
 
 test "the error names the lowest node that's outside the limits, whichever limit that is" {
