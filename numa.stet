@@ -24,11 +24,12 @@ part proofs/search
 part proofs/best
 part proofs/cells
 
-// Only the two calls may search or hand out memory, so a new function can't borrow the code that
-// overcommits and leave off the mark.
+// Only these calls may search, hand out memory or change a host, so a new function can't borrow the
+// code that overcommits and leave off the mark.
 claim never uses Host.place_on except [Host.place, Host.place_overcommitted]
 claim never uses Host.place_cells_on except [Host.place, Host.place_overcommitted]
 claim never uses Host.buy_memory except [Host.place, Host.place_overcommitted]
+claim never uses Host.after except [Host.start, Host.start_overcommitted, Host.stop]
 
 pub type Positive = Int where it >= 1
 
@@ -156,12 +157,20 @@ pub restricted fn Host.place_overcommitted(
 // `load_per_cpu` to its node. It fails if that would give a node more memory than it has free.
 pub fn Host.start(self, layout: Layout, load_per_cpu: Load = Load {}) -> Host
     fails LayoutError | NodeError uses nothing {
-  host = @after(:start, layout, load_per_cpu)
-  for number, node in host.nodes {
-    if layout.memory[number] > 0 and node.free_memory < 0 { fail NodeError.overcommitted(number) }
-  }
+  @start_within(layout, 0, load_per_cpu)
+}
 
-  host
+// Starts a guest as `start` does, but lets the free memory of each node that it takes memory from
+// fall as far as `allowance` below zero. A placement from `place_overcommitted` may need this.
+pub restricted fn Host.start_overcommitted(
+  self,
+  layout: Layout,
+  allowance: Memory,
+  load_per_cpu: Load = Load {},
+) -> Host fails LayoutError | NodeError {
+  weakens "A node may be given more memory than it has free."
+
+  @start_within(layout, allowance, load_per_cpu)
 }
 
 // Returns the host as it is once a guest with this layout and load has left. A host keeps no list

@@ -8,7 +8,7 @@ pub type NodeError =
   | bad_cores(Size)
   | bad_memory(Size)
   | bad_load(Size)
-  // The node would be given more memory than it has free.
+  // The node would be given more memory than it has free, or than the marked call allowed.
   | overcommitted(Size)
 
 NodeError is Shown {
@@ -23,6 +23,18 @@ NodeError is Shown {
 }
 
 type Change = start | stop
+
+fn Host.start_within(self, layout: Layout, allowance: Memory, load_per_cpu: Load) -> Host
+    fails LayoutError | NodeError {
+  host = @after(:start, layout, load_per_cpu)
+  for number, node in host.nodes {
+    if layout.memory[number] > 0 and node.free_memory < -allowance {
+      fail NodeError.overcommitted(number)
+    }
+  }
+
+  host
+}
 
 // This only keeps to the limits on describing a host, so it may overcommit a node.
 fn Host.after(self, change: Change, layout: Layout, load_per_cpu: Load) -> Host

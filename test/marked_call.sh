@@ -23,9 +23,9 @@ write_scheduler() {
   cat > scheduler/scheduler.stet <<END
 pub module
 
-import numa { CellError, Guest, Host, Ranking }
+import numa { Guest, Host, Ranking }
 
-pub fn rank(host: Host, guest: Guest) -> Ranking fails CellError uses $1 { $2 }
+pub fn rank(host: Host, guest: Guest) -> Ranking? uses $1 { ($2) catch _ { return none } }
 END
 }
 
@@ -42,15 +42,25 @@ expect_verdict() {
   fi
 }
 
-grant='  may use numa.Host.place_overcommitted'
 no_opt_outs='  nobody may use other opt-outs'
-only_main='  only src/main may use numa.Host.place_overcommitted'
 
-write_scheduler nothing 'host.place(guest)'
-expect_verdict passed limits "$no_opt_outs" "$only_main"
+# Expects the call $2 to need no grant, and the call $3, of the method $1, to be an opt-out.
+expect_marked() {
+  grant="  may use numa.Host.$1"
+  only_main="  only src/main may use numa.Host.$1"
 
-write_scheduler numa.Host.place_overcommitted 'host.place_overcommitted(guest, 1)'
-expect_verdict passed "$grant"
-expect_verdict 'FAILED .*(package-not-granted): 1 error'
-expect_verdict 'FAILED .*(over-limits): 1 error' "$grant" limits "$no_opt_outs"
-expect_verdict 'FAILED .*(over-limits): 1 error' "$grant" limits "$only_main"
+  write_scheduler nothing "$2"
+  expect_verdict passed limits "$no_opt_outs" "$only_main"
+
+  write_scheduler "numa.Host.$1" "$3"
+  expect_verdict passed "$grant"
+  expect_verdict 'FAILED .*(package-not-granted): 1 error'
+  expect_verdict 'FAILED .*(over-limits): 1 error' "$grant" limits "$no_opt_outs"
+  expect_verdict 'FAILED .*(over-limits): 1 error' "$grant" limits "$only_main"
+}
+
+expect_marked place_overcommitted 'host.place(guest)' 'host.place_overcommitted(guest, 1)'
+
+layout='host.place(guest).placements[0].layout'
+expect_marked start_overcommitted "host.start($layout).place(guest)" \
+  "host.start_overcommitted($layout, 1).place(guest)"

@@ -117,6 +117,29 @@ test "a plain start never gives a node more than it has free" {
     .start(Layout { cpus: [1, 0], memory: [1, 1] }) fails NodeError.overcommitted(0)
 }
 
+test "an overcommitted placement needs the marked start, which keeps to its allowance" {
+  host = pair(node(8, 12), node(0, -8))
+  layout = host.place_overcommitted(small, allowance: 4).placements[0].layout
+  expect layout == Layout { cpus: [4, 0], memory: [16, 0] }
+  expect host.start(layout, eighth) fails NodeError.overcommitted(0)
+  expect host.start_overcommitted(layout, 3, eighth) fails NodeError.overcommitted(0)
+
+  started = host.start_overcommitted(layout, 4, eighth)
+  expect started.nodes == [node(4, -4, cpu_load: 0.5), node(0, -8)]
+  expect started.start_overcommitted(layout, 4) fails NodeError.overcommitted(0)
+  expect started.stop(layout, eighth).nodes == host.nodes
+}
+
+test "the marked start overcommits no cores, and no memory beyond the limit" {
+  layout = Layout { cpus: [9, 0], memory: [most_memory, 0] }
+  expect idle_pair().start_overcommitted(layout, most_memory) fails NodeError.bad_cores(0)
+  expect pair(node(9, -1), node(8, 32))
+    .start_overcommitted(layout, most_memory) fails NodeError.bad_memory(0)
+
+  expect pair(node(9, 0), node(8, 32)).start_overcommitted(layout, most_memory).nodes
+    == [node(0, -most_memory), node(8, 32)]
+}
+
 test "a layout that can't be scored gives the error that scoring it does" {
   (layout, error) = each(
     (Layout { cpus: [4, 0, 0], memory: [16, 0, 0] }, LayoutError.wrong_node_count),
@@ -129,6 +152,7 @@ test "a layout that can't be scored gives the error that scoring it does" {
 
   expect idle_pair().score(layout) fails LayoutError(found) and found == error
   expect idle_pair().start(layout) fails LayoutError(found) and found == error
+  expect idle_pair().start_overcommitted(layout, 8) fails LayoutError(found) and found == error
   expect idle_pair().stop(layout) fails LayoutError(found) and found == error
 }
 
