@@ -1,9 +1,10 @@
 // Ranks placements on hosts as large as any real one, where trying every set of nodes wouldn't end.
 
-import numa { Distance, Guest, Host, Load, Node, Options, Ranking }
+import numa { Distance, Guest, Host, Layout, Load, Node, Options, Ranking }
 import random
 
 data WrongRanking { host: Text }
+data WrongNodes {}
 data TooSlow { nodes: Size, cpus: Int, took: Duration }
 
 // The nodes are busy to different degrees, and each has 16 cores and 64 units of memory free.
@@ -68,6 +69,22 @@ fn check_cells_on_16_nodes() {
   }
 }
 
+// The guest has as many CPUs and as much memory as a layout can hold, spread over every node.
+fn check_largest_guest() {
+  nodes = List.filled(1_024, Node { free_cores: 64, free_memory: 1 << 46 })
+  host = Host.new(nodes, idle_host(1_024, by_socket).distances)
+  layout = Layout {
+    cpus: List.filled_by(1_024, node => if node == 0 { 63 } else { 64 }),
+    memory: List.filled(1_024, 1 << 46),
+  }
+
+  started = host.start(layout, Load { cpu: 0.125 })
+  if started.nodes[1_023] != (Node { free_cores: 0, free_memory: 0, load: Load { cpu: 8.0 } })
+      or started.stop(layout, Load { cpu: 0.125 }).nodes != nodes {
+    fail WrongNodes {}
+  }
+}
+
 fn main() {
   // Linux allows at most 1,024 nodes.
   largest = busy_host(1_024, by_socket)
@@ -91,4 +108,5 @@ fn main() {
 
   check_cells_on_16_nodes()
   check_cells_on_64_nodes()
+  check_largest_guest()
 }
