@@ -16,6 +16,7 @@ part src/rejection
 part src/change
 part src/rules
 part src/cell_rules
+part src/change_rules
 part proofs/sums
 part proofs/placement
 part proofs/bound
@@ -157,6 +158,18 @@ pub restricted fn Host.place_overcommitted(
 // `load_per_cpu` to its node. It fails if that would give a node more memory than it has free.
 pub fn Host.start(self, layout: Layout, load_per_cpu: Load = Load {}) -> Host
     fails LayoutError | NodeError uses nothing {
+  claim succeeds == (@can_take(:start, layout, load_per_cpu) and @stays_within(layout, 0))
+  claim if succeeds { @becomes(result, :start, layout, load_per_cpu) }
+  claim if succeeds {
+    identical(result, Host.new(result.nodes, @distances, @weights))
+  }
+
+  claim if @score(layout) fails error { fails LayoutError(found) and found == error }
+  claim if fails NodeError(error) { @is_start_error(error, layout, 0, load_per_cpu) }
+  claim (fails LayoutError) == not @can_score(layout)
+  claim never panics
+  claim terminates
+
   @start_within(layout, 0, load_per_cpu)
 }
 
@@ -170,6 +183,18 @@ pub restricted fn Host.start_overcommitted(
 ) -> Host fails LayoutError | NodeError {
   weakens "A node may be given more memory than it has free."
 
+  claim succeeds == (@can_take(:start, layout, load_per_cpu) and @stays_within(layout, allowance))
+  claim if succeeds { @becomes(result, :start, layout, load_per_cpu) }
+  claim if succeeds {
+    identical(result, Host.new(result.nodes, @distances, @weights))
+  }
+
+  claim if @score(layout) fails error { fails LayoutError(found) and found == error }
+  claim if fails NodeError(error) { @is_start_error(error, layout, allowance, load_per_cpu) }
+  claim (fails LayoutError) == not @can_score(layout)
+  claim never panics
+  claim terminates
+
   @start_within(layout, allowance, load_per_cpu)
 }
 
@@ -177,6 +202,18 @@ pub restricted fn Host.start_overcommitted(
 // of its guests, so this doesn't check that the guest was started.
 pub fn Host.stop(self, layout: Layout, load_per_cpu: Load = Load {}) -> Host
     fails LayoutError | NodeError uses nothing {
+  claim succeeds == @can_take(:stop, layout, load_per_cpu)
+  claim if succeeds { @becomes(result, :stop, layout, load_per_cpu) }
+  claim if succeeds {
+    identical(result, Host.new(result.nodes, @distances, @weights))
+  }
+
+  claim if @score(layout) fails error { fails LayoutError(found) and found == error }
+  claim if fails NodeError(error) { @is_limit_error(error, :stop, layout, load_per_cpu) }
+  claim (fails LayoutError) == not @can_score(layout)
+  claim never panics
+  claim terminates
+
   @after(:stop, layout, load_per_cpu)
 }
 

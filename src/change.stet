@@ -39,11 +39,25 @@ fn Host.start_within(self, layout: Layout, allowance: Memory, load_per_cpu: Load
 // This only keeps to the limits on describing a host, so it may overcommit a node.
 fn Host.after(self, change: Change, layout: Layout, load_per_cpu: Load) -> Host
     fails LayoutError | NodeError {
+  claim succeeds == @can_take(change, layout, load_per_cpu)
+  claim if succeeds { @becomes(result, change, layout, load_per_cpu) }
+  claim if succeeds {
+    identical(result, Host.new(result.nodes, @distances, @weights))
+  }
+
+  claim if @score(layout) fails error { fails LayoutError(found) and found == error }
+  claim if fails NodeError(error) { @is_limit_error(error, change, layout, load_per_cpu) }
+  claim (fails LayoutError) == not @can_score(layout)
+
   _ = @guest_of(layout)
 
   sign = if change == :start { -1 } else { 1 }
   var nodes = List<Node>()
   for number, node in @nodes {
+    invariant nodes.size == number
+    invariant every done in 0..number { @stays_in_limits(done, change, layout, load_per_cpu) }
+    invariant every done, it in nodes { @node_becomes(done, it, change, layout, load_per_cpu) }
+
     cpus = layout.cpus[number]
     free_cores = Cores.of(node.free_cores + sign * cpus) else fail NodeError.bad_cores(number)
     free_memory = FreeMemory.of(node.free_memory + sign * layout.memory[number])

@@ -28,6 +28,8 @@ pub type Host {
 }
   claim @nodes.size > 0 and @load_costs.size == @nodes.size and @distances.size == @nodes.size
   claim every row in @distances { row.size == @nodes.size }
+  claim has_parts_between(@weights, 0.0, 1000.0)
+  claim every node in @nodes { has_parts_between(node.load, -0.000_001, 1000.0) }
 
 pub type HostError = no_nodes | distances_not_square | bad_load(Size) | bad_weights
 
@@ -51,6 +53,7 @@ pub fn Host.new(nodes: [Node], distances: [List<Distance>], weights: Load = defa
   claim if succeeds {
     identical(result.nodes, nodes)
       and result.distances == distances
+      and identical(result.weights, weights)
       and result.is_weighed_by(weights)
   }
 

@@ -56,6 +56,9 @@ pub fn Host.score(self, layout: Layout) -> Score fails LayoutError {
 
 // The guest that a layout holds. This fails if the layout can't be scored.
 fn Host.guest_of(self, layout: Layout) -> Guest fails LayoutError {
+  claim succeeds == @can_score(layout)
+  claim if succeeds { layout.holds(result) }
+
   if layout.cpus.size != @nodes.size or layout.memory.size != @nodes.size { fail :wrong_node_count }
 
   var cpus: i128 = 0, memory: i128 = 0

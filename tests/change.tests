@@ -3,6 +3,7 @@
 import numa {
   Guest, Host, Layout, LayoutError, Load, Node, NodeError, Options, Points, default_weights,
 }
+import random
 import ./samples { node }
 
 const small = Guest { cpus: 4, memory: 16 }
@@ -94,6 +95,23 @@ test "a guest that's just been started can be stopped, even from a load that's a
   back = host.start(layout, load).stop(layout, load).nodes[0]
   expect back.free_cores == 8 and back.free_memory == 32
   expect (back.load.cpu - before).abs() < 1e-12
+}
+
+test "a guest with any load can be stopped again, from a load that's very near a limit" (
+  seed: u64,
+) {
+  var rng = random.new(seed)
+  for _ in 0..100 {
+    layout = Layout { cpus: [1 + rng.below(8), 0], memory: [1, 0] }
+    added = rng.float() * 125.0 * (0.1).powi(rng.below(24))
+    margin = F64(rng.below(2)) * rng.float() * (0.1).powi(9 + rng.below(14))
+    for (before, cpu) in [(-0.000_001 + margin, added), (1000.0 - margin, -added)] {
+      host = pair(node(8, 32, cpu_load: before), node(8, 32))
+      back = host.start(layout, Load { cpu }).stop(layout, Load { cpu }).nodes[0]
+      expect back.free_cores == 8 and back.free_memory == 32
+      expect (back.load.cpu - before).abs() < 1e-12
+    }
+  }
 }
 
 test "stopping a guest can't take a node outside the limits" {
