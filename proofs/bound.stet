@@ -46,10 +46,7 @@ proof fn branch_has_room_for_least(host: Host, request: Request, branch: Branch)
   claim branch.cpu_nodes.size * least <= request.guest.cpus
   claim branch.cores - branch.largest + least <= request.guest.cpus
 
-  if request.split is some(split) {
-    prove branch.largest == least
-    prove branch.cores == branch.cpu_nodes.size * least
-  }
+  if request.split is some(split) { prove branch.cores == branch.cpu_nodes.size * least }
 }
 
 // What `lowest_price` works out.

@@ -58,11 +58,9 @@ pub proof fn barely_negative_loads_score_as_zeros(
       .score(layout)
 
   zeroed_nodes = nodes.map(node => Node { ..node, load: zeroed(node.load) })
-  prove describes_a_host(zeroed_nodes, distances, weights)
   host = Host.new(nodes, distances, weights)
   zeroed_host = Host.new(zeroed_nodes, distances, weights)
   prove host.load_costs == zeroed_host.load_costs
-  prove host.cost_of(layout) == zeroed_host.cost_of(layout)
 }
 
 pub spec fn describes_a_host(nodes: [Node], distances: [List<Distance>], weights: Load) -> Bool {
