@@ -36,7 +36,7 @@ not node 0: it would score 19.225000, and other placements rank higher
 not node 2: it's short of 2 cores and 8 units of memory to hold the guest alone
 ```
 
-demo/main.stet is a small scheduler that places one guest after another. Build it with
+demo/main.stet is a small scheduler that places and starts one guest after another. Build it with
 `stet build demo/main.stet -o tmp/demo`.
 
 ## The calls
@@ -47,6 +47,9 @@ demo/main.stet is a small scheduler that places one guest after another. Build i
 | `host.place(guest, options)` | Ranks placements that fit in what's free. The options are optional. |
 | `host.place_overcommitted(guest, allowance, options)` | The same, but a node's free memory may fall to `allowance` below zero. |
 | `host.score(layout)` | Scores a layout of your own, whether or not it would fit. |
+| `host.start(layout, load_per_cpu)` | Returns the host as it is with the guest running. The load is optional. |
+| `host.start_overcommitted(layout, allowance, load_per_cpu)` | The same, but a node's free memory may fall to `allowance` below zero. |
+| `host.stop(layout, load_per_cpu)` | Returns the host as it is once the guest has left. |
 
 - Both placement calls can fail with a `CellError`, though only if you give a number of cells. So a
   function that lists its failures, as a package's `pub` ones must, has to list or catch that.
@@ -176,23 +179,73 @@ best three, on idle, nearly idle and busy hosts, most with bench/main.stet:
 | 1,024 nodes in sockets | 32 | 9 to 49 s with 1,000 steps |
 | 1,024 nodes in sockets | 128 or 512 | 82 s or over 2 minutes, even with 1 step |
 
+## Starting and stopping a guest
+
+`start` and `stop` each return a new host, with the same distances and weights. The one that you
+called them on stays as it was, so you can try several placements on it.
+
+```stet
+import sim/numa { Guest, Host, Load, Node }
+
+fn show(label: Str, host: Host) {
+  cores = host.nodes.map(node => node.free_cores)
+  memory = host.nodes.map(node => node.free_memory)
+  loads = host.nodes.map(node => node.load.cpu)
+  Console.print("{label}: cores {cores}, memory {memory}, CPU loads {loads}")
+}
+
+fn main() {
+  idle = Node { free_cores: 8, free_memory: 32 }
+  var host = Host.new([idle, idle], [[10, 21], [21, 10]])
+
+  layout = host.place(Guest { cpus: 4, memory: 16 }).placements[0].layout
+  load_per_cpu = Load { cpu: 0.125 }
+  host = host.start(layout, load_per_cpu)
+  show("started", host)
+
+  host = host.stop(layout, load_per_cpu)
+  show("stopped", host)
+}
+```
+```
+started: cores [4, 8], memory [16, 32], CPU loads [0.5, 0]
+stopped: cores [8, 8], memory [32, 32], CPU loads [0, 0]
+```
+
+- The layout can be a placement's or your own. `start` takes it off each node's free cores and free
+  memory, and adds `load_per_cpu` for each of its CPUs there. That's zero unless you give it.
+- `stop` does the reverse, so give it the same layout and load. A host keeps no list of guests, and
+  doesn't check that this one was started.
+- A layout that can't be scored fails with the same `LayoutError` as in `score`. Any other failure
+  is a `NodeError`, which names the lowest node that's at fault.
+
+| `NodeError` | It means |
+|-|-|
+| `:bad_cores(node)`, `:bad_memory(node)`, `:bad_load(node)` | The node would be outside the limits above, as it is if it has too few cores for the guest. |
+| `:overcommitted(node)` | Every node would be within those limits, but this one would be given more memory than it has free, or than `start_overcommitted` allowed. |
+
 ## Overcommitting memory
 
-`place_overcommitted` is the only call that gives a node more memory than it has free, and each
-placement's `overcommit` says how much more. It's marked as an opt-out. Another package can't call
-it without a grant, and a program can keep it to one module with a line in its limits:
+Only `place_overcommitted` and `start_overcommitted` give a node more memory than it has free. Each
+placement's `overcommit` says how much more, and once it's started, the node's free memory is
+negative. Give both calls the same allowance. The plain `stop` stops any guest.
+
+Both are marked as opt-outs. Another package can't call either without a grant for it, and a program
+can keep them to one module with a line for each in its limits:
 
     only src/main may use sim/numa.Host.place_overcommitted
+    only src/main may use sim/numa.Host.start_overcommitted
 
 ## What's proved
 
-The claims are at the top of each call. src/rules.stet and src/cell_rules.stet define their terms,
-and proofs/ has the longer arguments. They hold for every host and guest, whatever its size.
+The claims are at the top of each call. src/rules.stet, src/cell_rules.stet and
+src/change_rules.stet define their terms, and proofs/ has the longer arguments. They hold for every
+host and guest, whatever its size.
 
 **Hosts and scores**
 
 - `Host.new` accepts exactly the descriptions that have a node, square distances, and loads and
-  weights within the limits above. It keeps the nodes and distances as given.
+  weights within the limits above. It keeps the nodes, distances and weights as given.
 - A node's busyness is its load times the weights, to the nearest millionth, with zero for any part
   that's below zero. The proof allows 0.51 of a millionth, which leaves room for the rounding of
   floats.
@@ -201,7 +254,7 @@ and proofs/ has the longer arguments. They hold for every host and guest, whatev
 - A score is never negative, its parts add up to its total, and it follows the formula above.
 - Moving memory to a node whose mean distance from the guest's CPUs is lower never raises the score.
 
-**Every ranking, from either call, in cells or not, even if it's cut short**
+**Every ranking, from either placement call, in cells or not, even if it's cut short**
 
 - No placement gives a node more CPUs than it has free cores. `place` never gives a node more
   memory than it has free, and `place_overcommitted` stays within its allowance.
@@ -242,10 +295,26 @@ and proofs/ has the longer arguments. They hold for every host and guest, whatev
 - A rejection gives the first reason that's true, with the exact number of nodes that are missing.
   Only a search that's cut short may say `:cell_not_tried` of a node that's outranked.
 
-The compiler also checks that `place` doesn't use the marked call, and that no other public function
-goes round those two to reach the search or the code that hands out memory. It wouldn't stop a new
-function in this package from building a placement by hand. Given values that are in range, no index
-is out of bounds and nothing overflows.
+**Starting and stopping**
+
+- Each node's free cores and free memory change by exactly the layout's share, and its load by the
+  load of its CPUs, as floats round it. The distances and weights carry over.
+- The host that you get back is identical to the one that `Host.new` makes from its nodes and the
+  same distances and weights, so it ranks and scores the same.
+- A call succeeds exactly when the layout can be scored and every node stays within the limits. A
+  start also needs each node to have the memory free, or within the allowance of the marked call.
+- A layout that can't be scored gets the error that `score` gives. A `NodeError` names the lowest
+  node that would be outside the limits, or if there's none, the lowest that's given too much
+  memory.
+- Stopping a guest that you've just started gives back exactly the free cores and free memory that
+  you had. That stop succeeds, though it's only tested for a host with a load that's within a
+  billionth of -0.000001 or of 1,000.
+- The calls end and don't panic.
+
+The compiler also checks that `place`, `start` and `stop` use neither marked call, and that no other
+public function goes round these five to reach the search or the code that hands out memory or
+changes a host. It wouldn't stop a new function in this package from building a placement or a host
+by hand. Given values that are in range, no index is out of bounds and nothing overflows.
 
 ## What's checked as it runs
 
@@ -253,14 +322,14 @@ Only the ranges of the whole numbers that you pass in, where you build them.
 
 ## What's only tested
 
-- The marked call is refused in a package that has no grant, and in a program whose limits ban
+- Each marked call is refused in a package that has no grant, and in a program whose limits ban
   opt-outs or keep the call to another module. test/marked_call.sh has the compiler judge each.
 - Which of two equally good layouts on the same nodes is chosen. NOTES.md has the rules, and they're
   compared with trying every layout on small hosts.
 - That a host whose loads are barely below zero gets the very same ranking as it would with zeros,
   from either call and even if it's cut short. The two are compared on small hosts.
-- Which error a bad host or layout gets, the wording of errors and reasons, the default weights and
-  options, and adding, subtracting and scaling loads.
+- Which error a bad host or layout gets, which limit a `NodeError` blames, the wording of errors and
+  reasons, the default weights, options and load, and adding, subtracting and scaling loads.
 - That the search skips enough to finish on large hosts, for a few of up to 1,024 nodes. In cells,
   test/large.stet allows a second for each number of cells on one hard host of 16 nodes, and ten
   seconds for each of two requests on 64.
