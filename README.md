@@ -240,7 +240,8 @@ can keep them to one module with a line for each in its limits:
 
 The claims are at the top of each call. src/rules.stet, src/cell_rules.stet and
 src/change_rules.stet define their terms, and proofs/ has the longer arguments. They hold for every
-host and guest, whatever its size.
+host and guest, whatever its size. "Free" means what the host says is free, so a wrong description,
+or stopping a guest twice, can still get a real node more than it has.
 
 **Hosts and scores**
 
@@ -265,9 +266,12 @@ host and guest, whatever its size.
 - Every node is either used or rejected once, in order of number. A shortfall is exact, and a full
   node has nothing to give. No node is `:not_tried` or `:cell_not_tried` unless the search was cut
   short.
-- The search is only cut short once it has taken `max_steps` steps, and takes no more unless it has
-  no placement yet. Even then, it takes at most one step more than the host has nodes.
-- The call ends and doesn't panic. Nothing is proved about its time or memory.
+- The search is only cut short once it has tried `max_steps` sets of nodes. It only goes past that
+  to find its first placement, and then tries at most one more set in all than the host has nodes.
+- The call ends and doesn't panic.
+
+Nothing is proved about a call's time or memory, or about how near a ranking that's cut short comes
+to the best.
 
 **Without cells**
 
@@ -279,9 +283,9 @@ host and guest, whatever its size.
   rank ahead of some placement.
 - Unless the search is cut short, no layout that fits, packed or not, scores less than the first
   placement.
-- Unless it's cut short, nothing is left out. For each packed layout that fits, the ranking either
-  has a placement on the same nodes that's at least as good, or has `count` placements that all
-  score less or tie on lower nodes.
+- Unless it's cut short, no better packed layout is left out. For each one that fits, the ranking
+  either has a placement on the same nodes that's at least as good, or has `count` placements that
+  all rank ahead of it. A layout that isn't packed may still beat any placement but the first.
 
 **In cells**
 
@@ -302,19 +306,23 @@ host and guest, whatever its size.
 - The host that you get back is identical to the one that `Host.new` makes from its nodes and the
   same distances and weights, so it ranks and scores the same.
 - A call succeeds exactly when the layout can be scored and every node stays within the limits. A
-  start also needs each node to have the memory free, or within the allowance of the marked call.
+  start also needs the memory that it takes to be free, or within the marked call's allowance.
 - A layout that can't be scored gets the error that `score` gives. A `NodeError` names the lowest
   node that would be outside the limits, or if there's none, the lowest that's given too much
   memory.
 - Stopping a guest that you've just started gives back exactly the free cores and free memory that
-  you had. That stop succeeds, though it's only tested for a host with a load that's within a
-  billionth of -0.000001 or of 1,000.
+  you had.
+- That stop succeeds, if no load began within a billionth of a limit, -0.000001 or 1,000. For loads
+  that are closer, it's only tested.
 - The calls end and don't panic.
 
-The compiler also checks that `place`, `start` and `stop` use neither marked call, and that no other
-public function goes round these five to reach the search or the code that hands out memory or
-changes a host. It wouldn't stop a new function in this package from building a placement or a host
-by hand. Given values that are in range, no index is out of bounds and nothing overflows.
+**The whole package**
+
+- `place`, `start` and `stop` use neither marked call.
+- Only those three and the two marked calls can reach the code that searches, hands out memory or
+  changes a host. That wouldn't stop a new function in this package from building a placement or a
+  host by hand.
+- Given values that are in range, no index is out of bounds and nothing overflows.
 
 ## What's checked as it runs
 
