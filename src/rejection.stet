@@ -55,6 +55,7 @@ Shortfall is Shown {
 
 // Returns none if these nodes together have room for the guest.
 fn shortfall(nodes: [Node], request: Request) -> Shortfall? {
+  proved require nodes.size > 0
   claim (result is none) == has_room(nodes, request.guest, request.allowance)
   claim if result is some(lacking) {
     is_shortfall(nodes, request.guest, request.allowance, lacking)

@@ -412,7 +412,29 @@ pub spec fn has_tried_all(rejections: [Rejection]) -> Bool {
 spec fn is_shortfall(nodes: [Node], guest: Guest, allowance: Int, lacking: Shortfall) -> Bool {
   not has_room(nodes, guest, allowance)
     and lacking.cores == max(guest.cpus - nodes.sum(node => node.free_cores), 0)
-    and lacking.memory == max(guest.memory - nodes.sum(node => room_of(node, allowance)), 0)
+    and is_least_to_free(nodes, guest, allowance, lacking.memory)
+}
+
+// Freeing this much on the right node makes room for the guest's memory. Freeing less never does,
+// however it's shared among the nodes.
+spec fn is_least_to_free(nodes: [Node], guest: Guest, allowance: Int, amount: Int) -> Bool {
+  opaque
+
+  (any number in 0..nodes.size {
+    room_after(nodes, allowance, nodes.map(_ => 0).with_item_at(number, amount)) >= guest.memory
+  })
+    and every freed: List<Int> {
+      if freed.size == nodes.size and freed.all(it => it >= 0) and freed.sum() < amount {
+        room_after(nodes, allowance, freed) < guest.memory
+      }
+    }
+}
+
+// The room on all of the nodes, once each has had its amount freed.
+spec fn room_after(nodes: [Node], allowance: Int, freed: [Int]) -> Int {
+  require freed.size == nodes.size
+
+  range_list(0, nodes.size).sum(at => max(nodes[at].free_memory + freed[at] + allowance, 0))
 }
 
 spec fn room_of(node: Node, allowance: Int) -> Int { max(node.free_memory + allowance, 0) }

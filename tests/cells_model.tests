@@ -1,8 +1,8 @@
 // Compares rankings in cells with scoring every set of nodes there is.
 
-import numa { Cells, Guest, Host, Layout, Options, Ranking, Reason, Rejection, Score, Shortfall }
+import numa { Cells, Guest, Host, Layout, Options, Ranking, Reason, Rejection, Score }
 import random
-import ./samples { Few, SampleHost, random_host }
+import ./samples { Few, SampleHost, lack, random_host }
 
 data Question { guest: Guest, cells: Cells, allowance: Int?, count: Int }
 
@@ -64,28 +64,19 @@ fn Question.candidates(self, host: Host) -> List<Candidate> {
 }
 
 fn Question.reason(self, host: Host, node: Size, is_cut_short: Bool) -> Reason {
-  all_cores = host.nodes.sum(it => Int(it.free_cores))
-  all_memory = numbers(host).sum(it => @room(host, it))
-  if all_cores < @guest.cpus or all_memory < @guest.memory {
-    return :host_too_small(lack(@guest.cpus - all_cores, @guest.memory - all_memory))
-  }
-
-  cores = host.nodes[node].free_cores
-  memory = @room(host, node)
-  if cores == 0 and memory == 0 { return :full }
+  allowance = @allowance else 0
+  if lack(host.nodes, @guest, allowance) is some(lacking) { return :host_too_small(lacking) }
+  if host.nodes[node].free_cores == 0 and @room(host, node) == 0 { return :full }
 
   cells = @cell_count(host)
-  holders = @holders(host, cells)
-  if not holders.has(node) {
-    return :too_small_for_cell(lack(@guest.cpus / cells - cores, @guest.memory / cells - memory))
+  cell = Guest { cpus: @guest.cpus / cells, memory: @guest.memory / cells }
+  if lack([host.nodes[node]], cell, allowance) is some(lacking) {
+    return :too_small_for_cell(lacking)
   }
 
+  holders = @holders(host, cells)
   if holders.size < cells { return :too_few_nodes(cells - holders.size) }
   if is_cut_short { :cell_not_tried } else { :cell_outranked }
-}
-
-fn lack(cores: Int, memory: Int) -> Shortfall {
-  Shortfall { cores: max(cores, 0), memory: max(memory, 0) }
 }
 
 fn Question.expect_the_right_answer(self, host: Host, max_steps: Size?) {

@@ -1,7 +1,7 @@
 // Compares the rankings with trying every layout there is.
 
-import numa { Cores, Guest, Host, Layout, Memory, Options, Points, Ranking, Shortfall }
-import ./samples { Few, SampleHost }
+import numa { Cores, Guest, Host, Layout, Memory, Options, Points, Ranking }
+import ./samples { Few, SampleHost, lack }
 
 type Amount = Int where 1 <= it <= 5
 data SampleRequest { cpus: Amount, memory: Amount, count: Amount, allowance: Few? }
@@ -129,6 +129,7 @@ test "each node is used or has a true reason" (sample: SampleHost, request: Samp
   guest = request.guest()
   ranking = request.rank(host)
   room = request.room(host)
+  allowance = request.allowance else 0
 
   unused = List<Size>.filled_by(host.nodes.size, node => node).filter(node => {
     ranking.placements.all(it => it.layout.cpus[node] == 0 and it.layout.memory[node] == 0)
@@ -141,13 +142,14 @@ test "each node is used or has a true reason" (sample: SampleHost, request: Samp
     memory = room[rejection.node]
     expect ranking.placements.is_empty() == (rejection.reason is :host_too_small(_))
     match rejection.reason {
-      :host_too_small(lacking) => {
-        expect lacking == lack(guest, host.nodes.sum(node => Int(node.free_cores)), room.sum())
-      }
+      :host_too_small(lacking) => expect lacking == lack(host.nodes, guest, allowance)
       :not_tried => expect false
       :too_small_for_cell(_) | :too_few_nodes(_) | :cell_outranked | :cell_not_tried => expect false
       :full => expect cores == 0 and memory == 0
-      :too_small(lacking) => expect lacking == lack(guest, cores, memory) and cores + memory > 0
+      :too_small(lacking) => {
+        expect lacking == lack([host.nodes[rejection.node]], guest, allowance)
+        expect cores + memory > 0
+      }
       :outranked(score) => {
         expect cores >= guest.cpus and memory >= guest.memory
         expect ranking.placements.size == request.count
@@ -167,9 +169,4 @@ test "each node is used or has a true reason" (sample: SampleHost, request: Samp
       }
     }
   }
-}
-
-fn lack(guest: Guest, cores: Int, memory: Int) -> Shortfall? {
-  if cores >= guest.cpus and memory >= guest.memory { return none }
-  Shortfall { cores: max(guest.cpus - cores, 0), memory: max(guest.memory - memory, 0) }
 }

@@ -1,6 +1,6 @@
 // Hosts for the tests to share.
 
-import numa { Distance, Host, Load, Node }
+import numa { Distance, Guest, Host, Load, Node, Shortfall }
 import random
 
 pub fn node(free_cores: Int, free_memory: Int, cpu_load: F64 = 0.0) -> Node {
@@ -25,6 +25,24 @@ pub fn sockets_of(size: Int, nodes: [Node]) -> Host {
   })
 
   Host.new(nodes, distances)
+}
+
+// What these nodes lack for a guest, if anything. For the memory, it tries freeing more and more on
+// each node in turn.
+pub fn lack(nodes: [Node], guest: Guest, allowance: Int) -> Shortfall? {
+  rooms = nodes.map(it => max(it.free_memory + allowance, 0))
+  var memory = 0
+  loop {
+    gains = nodes.map(it => {
+      max(it.free_memory + memory + allowance, 0) - max(it.free_memory + allowance, 0)
+    })
+
+    if gains.any(gain => rooms.sum() + gain >= guest.memory) { break }
+    memory += 1
+  }
+
+  cores = max(guest.cpus - nodes.sum(it => Int(it.free_cores)), 0)
+  if cores == 0 and memory == 0 { none } else { Shortfall { cores, memory } }
 }
 
 // The ranges are narrow so that ties, full nodes and overcommitted nodes are all common.
