@@ -21,7 +21,9 @@
    twice. Unless I cut the search short, nothing scores better than its first placement, and no
    alternative that belongs in it is missing. In cells, that's among all the sets of that many nodes
    that can each hold a cell.
-7. Every node is either used by a placement that I'm given, or rejected with a true reason.
+7. Every node is either used by a placement that I'm given, or rejected with a true reason. Freeing
+   a shortfall of memory, on the right nodes, makes room for the guest's or the cell's memory, and
+   freeing less never does.
 8. The search ends. It's only cut short if I set `max_steps`, and then only once it has taken them.
    It never takes more than those, or one more than the host has nodes if that's more.
 9. A host is accepted exactly when its description is within the limits that README.md gives.
@@ -70,8 +72,6 @@
   that it starts from and sets that are too small for the guest.
 - In the marked call, the allowance counts toward the fewest cells that fit. So it may overcommit a
   few cells where more would fit in free memory.
-- What a node lacks for a cell is counted as it is for a whole guest. A node that's overcommitted
-  beyond the allowance has no memory to give, so it lacks the cell's memory and no more.
 - When I start or stop a guest, a node that would break several limits is blamed for its cores, then
   its memory, then its load. Overcommitting is only reported if every node is within the limits.
 - The load for each CPU has no limits of its own, and may be negative. Only the loads that the nodes

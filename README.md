@@ -95,6 +95,12 @@ Each node that no placement in the ranking uses is rejected.
 | `:outranked(score)` | It could hold the whole guest, but the others rank higher. |
 | `:not_tried` | It could hold the whole guest, but `max_steps` stopped the search first. |
 
+A shortfall of memory, for a node, a cell or the whole host, is the least that you must free to make
+room, counting the marked call's allowance. So a node with -24 free is short of 40 for a guest of 16,
+or of 24 with an allowance of 16, and a shortfall can be above the limit on memory. The whole host's
+may be freed on any nodes, and it's always enough to free it on the one with the most free memory.
+So it only includes overcommit if every node is overcommitted beyond the allowance.
+
 **On a host of more than about 16 nodes, set `max_steps`.** The search is exact, so its time can
 grow exponentially when a guest spans many nodes. `Options { max_steps: 1_000 }` stops it after that
 many sets of nodes. You still get a placement if the guest fits, and `is_cut_short` says that there
@@ -263,9 +269,10 @@ or stopping a guest twice, can still get a real node more than it has.
   agree with its layout.
 - A ranking is in order of score and then of `cpu_nodes`, never has the same `cpu_nodes` twice, and
   is no longer than `count`.
-- Every node is either used or rejected once, in order of number. A shortfall is exact, and a full
-  node has nothing to give. No node is `:not_tried` or `:cell_not_tried` unless the search was cut
-  short.
+- Every node is either used or rejected once, in order of number, and a full node has nothing to
+  give. No node is `:not_tried` or `:cell_not_tried` unless the search was cut short.
+- A shortfall has exactly the cores that are missing. Freeing its memory on the right node makes
+  room for the guest's or the cell's memory, and freeing less never does, on any of those nodes.
 - The search is only cut short once it has tried `max_steps` sets of nodes. It only goes past that
   to find its first placement, and then tries at most one more set in all than the host has nodes.
 - The call ends and doesn't panic.

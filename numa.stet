@@ -24,6 +24,7 @@ part proofs/twins
 part proofs/search
 part proofs/best
 part proofs/cells
+part proofs/shortfall
 
 // Only these calls may search, hand out memory or change a host, so a new function can't borrow the
 // code that overcommits and leave off the mark.

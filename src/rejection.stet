@@ -24,8 +24,12 @@ pub type Reason =
   // The node could hold a cell, but `max_steps` stopped the search, so it may not be outranked.
   | cell_not_tried
 
-// How much more the guest, or one cell, needs. At least one of the two is above 0.
-pub data Shortfall { cores: Cores, memory: Memory }
+// How much more the guest, or one cell, needs. At least one of the two is above 0. `memory` is the
+// least that must be freed to make room, so it includes any overcommit that's in the way.
+pub data Shortfall { cores: Cores, memory: MemoryToFree }
+
+// This can be above the limit on memory, since a node may be as far below zero as a guest is large.
+pub type MemoryToFree = Int where 0 <= it <= 2 * max_memory
 
 Reason is Shown {
   fn text(self) -> Text {
@@ -71,7 +75,19 @@ fn shortfall(nodes: [Node], request: Request) -> Shortfall? {
     memory -= min(memory, node.room(request.allowance))
   }
 
-  if cores == 0 and memory == 0 { none } else { Shortfall { cores, memory } }
+  if memory == 0 {
+    proof nothing_needs_freeing(nodes, request.guest, request.allowance)
+    return if cores == 0 { none } else { Shortfall { cores, memory: 0 } }
+  }
+
+  // What's freed on a node makes no room until that node is back within the allowance, so it's
+  // best to free it all on the one that has the most free.
+  roomiest = nodes.max_by(node => node.free_memory) else panic("there's a node")
+  beyond_allowance = max(-roomiest.free_memory - request.allowance, 0)
+  proof roomiest_node_takes_least(
+    nodes, request.guest, request.allowance, memory, roomiest.free_memory,
+  )
+  Shortfall { cores, memory: memory + beyond_allowance }
 }
 
 // The answer for a guest that all of the nodes together can't hold.

@@ -158,7 +158,7 @@ test "a node that's already overcommitted only has what's left of the allowance"
   host = sockets_of(1, [node(4, -3), node(4, -9)])
   ranking = host.place_overcommitted(Guest { cpus: 4, memory: 2 }, 5, in_cells(1))
   expect ranking.placements.map(it => it.overcommit) == [[2, 0]]
-  expect reasons(ranking) == ["1: it's short of 2 units of memory to hold a cell"]
+  expect reasons(ranking) == ["1: it's short of 6 units of memory to hold a cell"]
 }
 
 test "the largest guest and allowance don't overflow" {
