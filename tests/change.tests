@@ -4,7 +4,7 @@ import numa {
   Guest, Host, Layout, LayoutError, Load, Node, NodeError, Options, Points, default_weights,
 }
 import random
-import ./samples { node }
+import ./samples { node, sockets_of }
 
 const small = Guest { cpus: 4, memory: 16 }
 const eighth = Load { cpu: 0.125 }
@@ -183,12 +183,54 @@ test "the error names the lowest node that's outside the limits, whichever limit
   expect pair(node(8, 0), node(8, 32)).start(layout) fails NodeError.bad_cores(1)
 }
 
-test "a bad load is blamed on a node that runs the guest's CPUs" {
+fn loads(host: Host) -> List<(F64, F64, F64)> {
+  host.nodes.map(it => (it.load.cpu, it.load.memory, it.load.bandwidth))
+}
+
+test "guests take turns on nodes that have only memory" {
+  load = Load {} + 0.0625
+  var host = sockets_of(1, [node(16, 0), node(0, 64), node(0, 64)])
+  first = host.place(small).placements[0].layout
+  expect first == Layout { cpus: [4, 0, 0], memory: [0, 16, 0] }
+
+  host = host.start(first, load)
+  expect loads(host) == [(0.25, 0.0, 0.0), (0.0, 0.25, 0.25), (0.0, 0.0, 0.0)]
+  second = host.place(small).placements[0]
+  expect second.layout.memory == [0, 0, 16] and second.score.total == 23.5
+
+  for _ in 0..3 {
+    host = host.start(host.place(small).placements[0].layout, load)
+  }
+
+  expect host.nodes.map(it => it.free_memory) == [0, 32, 32]
+  expect loads(host) == [(1.0, 0.0, 0.0), (0.0, 0.5, 0.5), (0.0, 0.5, 0.5)]
+}
+
+test "memory and bandwidth loads are shared out as the memory is" {
+  load = Load {} + 0.125
+  crossed = Layout { cpus: [6, 2], memory: [8, 24] }
+  started =
+    each(idle_pair().start(crossed, load), idle_pair().start_overcommitted(crossed, 8, load))
+  expect loads(started) == [(0.75, 0.25, 0.25), (0.25, 0.75, 0.75)]
+  expect started.stop(crossed, load).nodes == idle_pair().nodes
+
+  expect loads(idle_pair().start(Layout { cpus: [6, 2], memory: [24, 8] }, load))
+    == [(0.75, 0.75, 0.75), (0.25, 0.25, 0.25)]
+}
+
+test "a bad CPU load is blamed on a node that runs the guest's CPUs" {
+  cpu = each(-0.001, 250.001, F64.max_value(), F64.infinity(), -F64.infinity(), F64.nan())
+  layout = Layout { cpus: [0, 4], memory: [16, 0] }
+  expect idle_pair().start(layout, Load { cpu }) fails NodeError.bad_load(1)
+}
+
+test "a bad memory or bandwidth load is blamed on a node that has the guest's memory" {
+  layout = Layout { cpus: [4, 0], memory: [0, 16] }
+  expect idle_pair().stop(layout, Load { bandwidth: 0.125 }) fails NodeError.bad_load(1)
+
   bad = each(-0.001, 250.001, F64.max_value(), F64.infinity(), -F64.infinity(), F64.nan())
-  load = each(Load { cpu: bad }, Load { memory: bad }, Load { bandwidth: bad })
-  expect idle_pair().start(Layout { cpus: [0, 4], memory: [16, 0] }, load) fails NodeError.bad_load(
-    1
-  )
+  load = each(Load { memory: bad }, Load { bandwidth: bad })
+  expect idle_pair().start(layout, load) fails NodeError.bad_load(1)
 }
 
 test "a node's errors say what's wrong" {
