@@ -161,6 +161,7 @@ pub fn Host.start(self, layout: Layout, load_per_cpu: Load = Load {}) -> Host
     fails LayoutError | NodeError uses nothing {
   claim succeeds == (@can_take(:start, layout, load_per_cpu) and @stays_within(layout, 0))
   claim if succeeds { @becomes(result, :start, layout, load_per_cpu) }
+  claim if succeeds { @keeps_other_loads(result, layout) }
   claim if succeeds {
     identical(result, Host.new(result.nodes, @distances, @weights))
   }
@@ -186,6 +187,7 @@ pub restricted fn Host.start_overcommitted(
 
   claim succeeds == (@can_take(:start, layout, load_per_cpu) and @stays_within(layout, allowance))
   claim if succeeds { @becomes(result, :start, layout, load_per_cpu) }
+  claim if succeeds { @keeps_other_loads(result, layout) }
   claim if succeeds {
     identical(result, Host.new(result.nodes, @distances, @weights))
   }
@@ -205,6 +207,7 @@ pub fn Host.stop(self, layout: Layout, load_per_cpu: Load = Load {}) -> Host
     fails LayoutError | NodeError uses nothing {
   claim succeeds == @can_take(:stop, layout, load_per_cpu)
   claim if succeeds { @becomes(result, :stop, layout, load_per_cpu) }
+  claim if succeeds { @keeps_other_loads(result, layout) }
   claim if succeeds {
     identical(result, Host.new(result.nodes, @distances, @weights))
   }

@@ -108,6 +108,18 @@ spec fn Host.node_becomes(
     and identical(later.load, load_after(node.load, change, layout.cpus[number], load_per_cpu))
 }
 
+// A node with none of the guest's CPUs keeps its CPU load, and one with none of its memory keeps its
+// memory and bandwidth loads.
+spec fn Host.keeps_other_loads(self, later: Host, layout: Layout) -> Bool {
+  @is_shaped_for(layout) and later.nodes.size == @nodes.size and every number, node in @nodes {
+    load = later.nodes[number].load
+    (layout.cpus[number] > 0 or identical(load.cpu, node.load.cpu))
+      and (layout.memory[number] > 0
+        or (identical(load.memory, node.load.memory)
+          and identical(load.bandwidth, node.load.bandwidth)))
+  }
+}
+
 spec fn free_after(free: Int, change: Change, share: Int) -> Int {
   if change == :start { free - share } else { free + share }
 }

@@ -1,7 +1,8 @@
 // Compares starting and stopping guests with changing the nodes by hand and describing them afresh.
 
-import numa { Guest, Host, Layout, LayoutError, Load, Node, NodeError, Options }
-import ./samples { Few, SampleHost }
+import numa { Cores, Guest, Host, Layout, LayoutError, Load, Memory, Node, NodeError, Options }
+import random
+import ./samples { Few, SampleHost, sockets_of }
 
 type Call = start | start_overcommitted(Few) | stop
 
@@ -102,5 +103,67 @@ test "a host that guests come to and leave is the one that I'd describe by hand"
       expect host.place_overcommitted(guest, 2, options)
         == afresh.place_overcommitted(guest, 2, options)
     }
+  }
+}
+
+// Four nodes that have room for any of the guests below.
+fn roomy_host(load: Load) -> Host {
+  sockets_of(2, List.filled(4, Node { free_cores: 65_535, free_memory: 1 << 56, load }))
+}
+
+// The memory is of any size up to the limit, so that floats can't always hold it exactly.
+fn some_memory(edit rng: random.Rng, most_bits: Int) -> Int {
+  1 + rng.below(1 << rng.below(most_bits + 1))
+}
+
+fn some_load(edit rng: random.Rng) -> Load {
+  Load { cpu: rng.float(), memory: rng.float(), bandwidth: rng.float() }
+}
+
+test "each node gets the fraction of a guest's load that it has of its CPUs or its memory" (
+  seed: u64,
+) {
+  var rng = random.new(seed)
+  var layout = Layout { cpus: [0, 0, 0, 0], memory: [0, 0, 0, 0] }
+  for _ in 0..=rng.below(4) { layout.cpus[rng.below(4)] += 1 + rng.below(200) }
+  for _ in 0..=rng.below(4) { layout.memory[rng.below(4)] += some_memory(edit rng, 54) }
+
+  load_per_cpu = some_load(edit rng)
+  whole = load_per_cpu * F64(layout.cpus.sum())
+  idle = roomy_host(Load {})
+  started = idle.start(layout, load_per_cpu)
+  for number, node in started.nodes {
+    of_cpus = F64(layout.cpus[number]) / F64(layout.cpus.sum())
+    of_memory = F64(layout.memory[number]) / F64(layout.memory.sum())
+    for (found, due) in [
+      (node.load.cpu, whole.cpu * of_cpus),
+      (node.load.memory, whole.memory * of_memory),
+      (node.load.bandwidth, whole.bandwidth * of_memory),
+    ] {
+      expect (found - due).abs() <= due * 1e-14
+    }
+  }
+
+  expect started.stop(layout, load_per_cpu).nodes == idle.nodes
+}
+
+test "where memory is in proportion to the CPUs, a node gets exactly the load of its CPUs" (
+  seed: u64,
+) {
+  var rng = random.new(seed)
+  parts = [1 + rng.below(9), rng.below(9), rng.below(9), rng.below(9)]
+  (cpus_each, memory_each) = (1 + rng.below(20), some_memory(edit rng, 50))
+  layout = Layout {
+    cpus: parts.map(part => Cores(part * cpus_each)),
+    memory: parts.map(part => Memory(part * memory_each)),
+  }
+
+  (before, load_per_cpu) = (some_load(edit rng), some_load(edit rng))
+  started = roomy_host(before).start(layout, load_per_cpu)
+  stopped = started.stop(layout, load_per_cpu)
+  for number, cpus in layout.cpus {
+    share = load_per_cpu * F64(cpus)
+    expect started.nodes[number].load == before + share
+    expect stopped.nodes[number].load == before + share - share
   }
 }
