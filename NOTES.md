@@ -34,12 +34,13 @@
     is.
 12. A number of cells that doesn't divide the CPUs, or else the memory, is an error that says which,
     whatever the host. It's never a panic.
-13. Starting a guest takes its layout off each node's free cores and free memory, and adds the load
-    of its CPUs there. Stopping one does the reverse. The host that I began with stays as it was.
+13. Starting a guest takes its layout off each node's free cores and free memory, and adds its load.
+    CPU load changes only on nodes that get its CPUs, and memory and bandwidth loads only on those
+    that get its memory. Stopping one does the reverse. The host that I began with stays as it was.
 14. The host that I get back ranks and scores exactly as one that I describe afresh with its nodes
     and the same distances and weights.
-15. Stopping a guest that I've just started gives back exactly the free cores and free memory that I
-    had.
+15. I can stop a guest that I've just started, and get back exactly the free cores and free memory
+    that I had.
 16. Starting or stopping a layout that can't be scored gives the error that scoring it does. If a
     node would end up outside the limits on a host, the error names the lowest such node. It's never
     a panic.
@@ -75,7 +76,10 @@
 - When I start or stop a guest, a node that would break several limits is blamed for its cores, then
   its memory, then its load. Overcommitting is only reported if every node is within the limits.
 - The load for each CPU has no limits of its own, and may be negative. Only the loads that the nodes
-  end up with are judged. A node with none of the guest's CPUs keeps its load, even if the one that
-  I give is infinite or not a number.
+  end up with are judged. A node with no share of a part keeps that part, even if the load that I
+  give is infinite or not a number.
+- A share of the memory or bandwidth load that's worth a whole number of the guest's CPUs is exactly
+  the load per CPU times that number. Any other is the load per CPU, times all of the CPUs, times
+  the node's memory, divided by all of the memory, rounded at each step.
 - Starting a guest rounds a load up, and not to the nearest float, where stopping the guest would
   otherwise leave it below -0.000001 and break rule 15.

@@ -219,7 +219,11 @@ stopped: cores [8, 8], memory [32, 32], CPU loads [0, 0]
 ```
 
 - The layout can be a placement's or your own. `start` takes it off each node's free cores and free
-  memory, and adds `load_per_cpu` for each of its CPUs there. That's zero unless you give it.
+  memory, and adds the guest's load. That's `load_per_cpu`, which is zero unless you give it, times
+  all of its CPUs.
+- CPU load goes with the CPUs. Memory and bandwidth loads are shared among the nodes in proportion
+  to the guest's memory there. So with 0.125 per CPU in each part, CPUs `[6, 2]` and memory
+  `[8, 24]` add CPU loads of `[0.75, 0.25]`, and memory and bandwidth loads of `[0.25, 0.75]`.
 - `stop` does the reverse, so give it the same layout and load. A host keeps no list of guests, and
   doesn't check that this one was started.
 - A layout that can't be scored fails with the same `LayoutError` as in `score`. Any other failure
@@ -308,8 +312,13 @@ to the best.
 
 **Starting and stopping**
 
-- Each node's free cores and free memory change by exactly the layout's share, and its load by the
-  load of its CPUs, as floats round it. The distances and weights carry over.
+- Each node's free cores and free memory change by exactly the layout's share. Its CPU load changes
+  by that of its CPUs, and its other two loads in proportion to its memory, as floats round them.
+  The distances and weights carry over.
+- A node with none of the guest's CPUs keeps its CPU load, and one with none of its memory keeps its
+  memory and bandwidth loads.
+- A node that has the same fraction of the guest's memory as of its CPUs gets exactly the load per
+  CPU times its CPUs, in every part.
 - The host that you get back is identical to the one that `Host.new` makes from its nodes and the
   same distances and weights, so it ranks and scores the same.
 - A call succeeds exactly when the layout can be scored and every node stays within the limits. A

@@ -155,8 +155,9 @@ pub restricted fn Host.place_overcommitted(
   @rank_in_cells(guest, allowance, @split(guest, allowance, cells), options)
 }
 
-// Returns the host as it is once a guest runs with this layout, where each of its CPUs adds
-// `load_per_cpu` to its node. It fails if that would give a node more memory than it has free.
+// Returns the host as it is once a guest runs with this layout. The guest's load is `load_per_cpu`
+// times its CPUs. The CPU part goes where the CPUs are, and the other two parts where the memory
+// is. It fails if a node would be given more memory than it has free.
 pub fn Host.start(self, layout: Layout, load_per_cpu: Load = Load {}) -> Host
     fails LayoutError | NodeError uses nothing {
   claim succeeds == (@can_take(:start, layout, load_per_cpu) and @stays_within(layout, 0))

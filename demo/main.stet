@@ -10,7 +10,7 @@ const distances: List<List<Distance>> = [
   [21, 21, 12, 10],
 ]
 
-// What each of a guest's CPUs is expected to add to its node's load.
+// What each of a guest's CPUs is expected to add to the host's load.
 const load_per_cpu: Load = Load { cpu: 0.06, bandwidth: 0.03 }
 
 // How many GiB a node may be overcommitted by.

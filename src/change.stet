@@ -49,7 +49,7 @@ fn Host.after(self, change: Change, layout: Layout, load_per_cpu: Load) -> Host
   claim if fails NodeError(error) { @is_limit_error(error, change, layout, load_per_cpu) }
   claim (fails LayoutError) == not @can_score(layout)
 
-  _ = @guest_of(layout)
+  guest = @guest_of(layout)
 
   sign = if change == :start { -1 } else { 1 }
   var nodes = List<Node>()
@@ -58,12 +58,12 @@ fn Host.after(self, change: Change, layout: Layout, load_per_cpu: Load) -> Host
     invariant every done in 0..number { @stays_in_limits(done, change, layout, load_per_cpu) }
     invariant every done, it in nodes { @node_becomes(done, it, change, layout, load_per_cpu) }
 
-    cpus = layout.cpus[number]
+    (cpus, memory) = (layout.cpus[number], layout.memory[number])
     free_cores = Cores.of(node.free_cores + sign * cpus) else fail NodeError.bad_cores(number)
-    free_memory = FreeMemory.of(node.free_memory + sign * layout.memory[number])
-      else fail NodeError.bad_memory(number)
+    free_memory =
+      FreeMemory.of(node.free_memory + sign * memory) else fail NodeError.bad_memory(number)
 
-    load = node.load.after(change, cpus, load_per_cpu)
+    load = node.load.after(change, guest, cpus, memory, load_per_cpu)
     if not load.without_rounding_error().is_in_range() { fail NodeError.bad_load(number) }
     nodes.push(Node { free_cores, free_memory, load })
   }
@@ -71,18 +71,39 @@ fn Host.after(self, change: Change, layout: Layout, load_per_cpu: Load) -> Host
   Host.new(nodes, @distances, @weights) catch _ { panic("every node is within the limits") }
 }
 
-fn Load.after(self, change: Change, cpus: Cores, load_per_cpu: Load) -> Load {
-  // Zero times an infinite load isn't zero, and would get the wrong node blamed.
-  if cpus == 0 { return self }
+// The load of a node that gets or gives back this many of the guest's CPUs and this much memory.
+fn Load.after(
+  self,
+  change: Change,
+  guest: Guest,
+  cpus: Cores,
+  memory: Memory,
+  load_per_cpu: Load,
+) -> Load {
+  // A part that the node has no share of is left alone. Zero times an infinite load isn't zero, and
+  // would get the wrong node blamed.
+  var load = self
+  if cpus > 0 { load.cpu = change.apply(@cpu, load_per_cpu.cpu * F64(cpus)) }
+  if memory > 0 {
+    load.memory = change.apply(@memory, guest.share_by_memory(load_per_cpu.memory, memory))
+    load.bandwidth = change.apply(@bandwidth, guest.share_by_memory(load_per_cpu.bandwidth, memory))
+  }
 
-  share = load_per_cpu * F64(cpus)
-  match change {
-    :start => Load {
-      cpu: add_reversibly(@cpu, share.cpu),
-      memory: add_reversibly(@memory, share.memory),
-      bandwidth: add_reversibly(@bandwidth, share.bandwidth),
-    }
-    :stop => self - share
+  load
+}
+
+// How much of the load of all the guest's CPUs goes with this much of its memory.
+fn Guest.share_by_memory(self, per_cpu: F64, memory: Memory) -> F64 {
+  // A whole number of CPUs' worth is rounded just as the load of that many CPUs is.
+  pairs = i128(@cpus) * memory
+  if pairs % @memory == 0 { return per_cpu * F64(pairs / @memory) }
+  per_cpu * F64(@cpus) * F64(memory) / F64(@memory)
+}
+
+fn Change.apply(self, quantity: F64, share: F64) -> F64 {
+  match self {
+    :start => add_reversibly(quantity, share)
+    :stop => quantity - share
   }
 }
 

@@ -26,11 +26,26 @@ pub proof fn stop_undoes_start(host: Host, started: Host, layout: Layout, load_p
       started.stays_in_limits(number, :stop, layout, load_per_cpu)
     }
   } by {
-    cpus = F64(layout.cpus[number])
-    part_comes_back(node.load.cpu, load_per_cpu.cpu * cpus)
-    part_comes_back(node.load.memory, load_per_cpu.memory * cpus)
-    part_comes_back(node.load.bandwidth, load_per_cpu.bandwidth * cpus)
+    share = layout.load_on(number, load_per_cpu)
+    part_comes_back(node.load.cpu, share.cpu)
+    part_comes_back(node.load.memory, share.memory)
+    part_comes_back(node.load.bandwidth, share.bandwidth)
   }
+}
+
+// A node that has the same fraction of the guest's memory as of its CPUs gets exactly the load of
+// those CPUs, in every part.
+pub proof fn load_in_proportion_is_that_of_the_cpus(
+  layout: Layout,
+  number: Size,
+  load_per_cpu: Load,
+) {
+  require layout.holds_a_guest()
+    and number < layout.cpus.size
+    and layout.memory.size == layout.cpus.size
+  require layout.memory[number] * layout.cpus.sum() == layout.cpus[number] * layout.memory.sum()
+
+  claim identical(layout.load_on(number, load_per_cpu), load_per_cpu * F64(layout.cpus[number]))
 }
 
 spec fn is_clear_of_limits(load: Load) -> Bool {
@@ -63,16 +78,12 @@ spec fn Host.stays_in_limits(
   layout: Layout,
   load_per_cpu: Load,
 ) -> Bool {
-  require @is_shaped_for(layout) and 0 <= number < @nodes.size
+  require @can_score(layout) and 0 <= number < @nodes.size
 
   node = @nodes[number]
   0 <= free_after(node.free_cores, change, layout.cpus[number]) <= 65_535
     and free_after(node.free_memory, change, layout.memory[number]).abs() <= 1 << 56
-    and has_parts_between(
-      load_after(node.load, change, layout.cpus[number], load_per_cpu),
-      -0.000_001,
-      1000.0,
-    )
+    and has_parts_between(@load_after(number, change, layout, load_per_cpu), -0.000_001, 1000.0)
 }
 
 // The later host has this one's distances and weights, and its nodes as the change leaves them.
@@ -83,7 +94,7 @@ spec fn Host.becomes(
   layout: Layout,
   load_per_cpu: Load,
 ) -> Bool {
-  @is_shaped_for(layout)
+  @can_score(layout)
     and later.distances == @distances
     and identical(later.weights, @weights)
     and later.nodes.size == @nodes.size
@@ -100,16 +111,16 @@ spec fn Host.node_becomes(
   layout: Layout,
   load_per_cpu: Load,
 ) -> Bool {
-  require @is_shaped_for(layout) and 0 <= number < @nodes.size
+  require @can_score(layout) and 0 <= number < @nodes.size
 
   node = @nodes[number]
   later.free_cores == free_after(node.free_cores, change, layout.cpus[number])
     and later.free_memory == free_after(node.free_memory, change, layout.memory[number])
-    and identical(later.load, load_after(node.load, change, layout.cpus[number], load_per_cpu))
+    and identical(later.load, @load_after(number, change, layout, load_per_cpu))
 }
 
-// A node with none of the guest's CPUs keeps its CPU load, and one with none of its memory keeps its
-// memory and bandwidth loads.
+// A node with none of the guest's CPUs keeps its CPU load, and one with none of its memory keeps
+// its memory and bandwidth loads.
 spec fn Host.keeps_other_loads(self, later: Host, layout: Layout) -> Bool {
   @is_shaped_for(layout) and later.nodes.size == @nodes.size and every number, node in @nodes {
     load = later.nodes[number].load
@@ -124,14 +135,43 @@ spec fn free_after(free: Int, change: Change, share: Int) -> Int {
   if change == :start { free - share } else { free + share }
 }
 
-spec fn load_after(load: Load, change: Change, cpus: Cores, load_per_cpu: Load) -> Load {
-  if cpus == 0 { return load }
+spec fn Host.load_after(
+  self,
+  number: Int,
+  change: Change,
+  layout: Layout,
+  load_per_cpu: Load,
+) -> Load {
+  require @can_score(layout) and 0 <= number < @nodes.size
 
+  load = @nodes[number].load
+  share = layout.load_on(number, load_per_cpu)
+  has_cpus = layout.cpus[number] > 0
+  has_memory = layout.memory[number] > 0
   Load {
-    cpu: part_after(load.cpu, change, load_per_cpu.cpu * F64(cpus)),
-    memory: part_after(load.memory, change, load_per_cpu.memory * F64(cpus)),
-    bandwidth: part_after(load.bandwidth, change, load_per_cpu.bandwidth * F64(cpus)),
+    cpu: if has_cpus { part_after(load.cpu, change, share.cpu) } else { load.cpu },
+    memory: if has_memory { part_after(load.memory, change, share.memory) } else { load.memory },
+    bandwidth: if has_memory {
+      part_after(load.bandwidth, change, share.bandwidth)
+    } else {
+      load.bandwidth
+    },
   }
+}
+
+// A node's share of the guest's load. CPU load goes with the CPUs, and the rest with the memory.
+spec fn Layout.load_on(self, number: Int, load_per_cpu: Load) -> Load {
+  require @holds_a_guest() and 0 <= number < @cpus.size and @memory.size == @cpus.size
+
+  (all_cpus, all_memory) = (@cpus.sum(), @memory.sum())
+  pairs = all_cpus * @memory[number]
+  by_memory = if pairs % all_memory == 0 {
+    load_per_cpu * F64(pairs / all_memory)
+  } else {
+    load_per_cpu * F64(all_cpus) * F64(@memory[number]) / F64(all_memory)
+  }
+
+  Load { ..by_memory, cpu: load_per_cpu.cpu * F64(@cpus[number]) }
 }
 
 // A sum is the nearest float, or the next one up if the nearest couldn't be taken back.
@@ -151,7 +191,7 @@ spec fn Host.is_limit_error(
   load_per_cpu: Load,
 ) -> Bool {
   match error {
-    :bad_cores(number) | :bad_memory(number) | :bad_load(number) => @is_shaped_for(layout)
+    :bad_cores(number) | :bad_memory(number) | :bad_load(number) => @can_score(layout)
       and number < @nodes.size
       and not @stays_in_limits(number, change, layout, load_per_cpu)
       and every lower in 0..number { @stays_in_limits(lower, change, layout, load_per_cpu) }

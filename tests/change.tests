@@ -114,6 +114,23 @@ test "a guest with any load can be stopped again, from a load that's very near a
   }
 }
 
+test "a guest whose memory is away from its CPUs can be stopped again, from loads at a limit" (
+  seed: u64,
+) {
+  var rng = random.new(seed)
+  ones = Load {} + 1
+  for _ in 0..100 {
+    layout = Layout { cpus: [1 + rng.below(8), 0], memory: [rng.below(33), 1 + rng.below(32)] }
+    added = rng.float() * 125.0 * (0.1).powi(rng.below(24))
+    for (before, part) in [(-0.000_001, added), (1000.0, -added)] {
+      at_limit = Node { ..node(8, 32), load: ones * before }
+      load = ones * part
+      back = pair(at_limit, at_limit).start(layout, load).stop(layout, load)
+      expect back.nodes.all(it => it.free_cores == 8 and it.free_memory == 32)
+    }
+  }
+}
+
 test "stopping a guest can't take a node outside the limits" {
   expect idle_pair()
     .stop(Layout { cpus: [0, 4], memory: [0, 16] }, eighth) fails NodeError.bad_load(1)

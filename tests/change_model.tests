@@ -33,21 +33,32 @@ fn make_call(host: Host, call: Call, layout: Layout, load: Load) -> Host {
   }
 }
 
+// The load of all the CPUs, in proportion to the memory, rounded as NOTES.md says.
+fn load_of_memory(layout: Layout, memory: Int, load: Load) -> Load {
+  (all_cpus, all_memory) = (layout.cpus.sum(), layout.memory.sum())
+  for cpus in 0..=all_cpus {
+    if cpus * all_memory == all_cpus * memory { return load * F64(cpus) }
+  }
+
+  load * F64(all_cpus) * F64(memory) / F64(all_memory)
+}
+
 // The numbers are small, so only the lower limits on cores and loads can be reached.
 fn by_hand(before: [Node], call: Call, layout: Layout, load: Load) -> List<Node> fails NodeError {
   var nodes = copy before
   for number in 0..nodes.size {
     edit node = nodes[number]
     (cpus, memory) = (layout.cpus[number], layout.memory[number])
+    share = Load { ..load_of_memory(layout, memory, load), cpu: load.cpu * F64(cpus) }
     if call is :stop {
       node.free_cores += cpus
       node.free_memory += memory
-      node.load -= load * F64(cpus)
+      node.load -= share
     } else {
       if cpus > node.free_cores { fail NodeError.bad_cores(number) }
       node.free_cores -= cpus
       node.free_memory -= memory
-      node.load += load * F64(cpus)
+      node.load += share
     }
 
     parts = [node.load.cpu, node.load.memory, node.load.bandwidth]
