@@ -2,11 +2,7 @@
 
 ## Open questions
 
-- Should `start` be able to overcommit a node's memory? The ticket "Start and stop a guest on a
-  host" only refuses what's outside the limits on a host, and those allow negative free memory. But
-  then any caller could overcommit with a layout of their own, against rule 1 and SPEC.md. So for
-  now `start` refuses such a layout, and a second marked call, `start_overcommitted`, takes it with
-  an allowance. A program that keeps `place_overcommitted` to one module needs a line for each.
+None.
 
 ## Rules that must always hold
 
