@@ -57,6 +57,43 @@ fn check_cells_on_64_nodes() {
   }
 }
 
+fn by_board(from: Int, to: Int) -> Distance {
+  if from / 16 == to / 16 { min(by_socket(from, to), 21) } else { 32 }
+}
+
+// Every node can hold a cell without the allowance, and their loads make for many near ties.
+fn check_needless_allowance() {
+  nodes = List.filled_by(64, number => {
+    Node { free_cores: 16, free_memory: 64, load: Load { cpu: F64(37 * number % 64) / 2_000.0 } }
+  })
+
+  host = Host.new(nodes, idle_host(64, by_board).distances)
+  guest = Guest { cpus: 128, memory: 512 }
+  options = Options { cells: :exactly(16) }
+  var start = Clock.monotonic()
+  plain = host.place(guest, options)
+
+  // This leaves room for a noisy machine.
+  limit = (Clock.monotonic() - start) * 3 + 1s
+  boards = [0, 32, 16].map(first => List<Size>.filled_by(16, at => first + at))
+  if plain.placements.map(it => it.cpu_nodes) != boards
+      or plain.placements.map(it => "{it.score.total}") != ["18.773457", "18.773461", "18.793577"]
+      or plain.placements.any(it => it.overcommit.sum() > 0) {
+    fail WrongRanking { host: "64 nodes on boards, in 16 cells" }
+  }
+
+  for allowance in [8, 64, 1 << 56] {
+    start = Clock.monotonic()
+    marked = host.place_overcommitted(guest, allowance, options)
+    took = Clock.monotonic() - start
+    if marked != plain {
+      fail WrongRanking { host: "64 nodes, with an allowance of {allowance}" }
+    }
+
+    if took > limit { fail TooSlow { nodes: 64, cpus: guest.cpus, took } }
+  }
+}
+
 // Each node is farthest from itself, so the bound skips almost nothing, and no two nodes are twins.
 fn check_cells_on_16_nodes() {
   host = idle_host(16, (from, to) => if from == to { 65_535 } else { scrambled(from, to) })
@@ -108,5 +145,6 @@ fn main() {
 
   check_cells_on_16_nodes()
   check_cells_on_64_nodes()
+  check_needless_allowance()
   check_largest_guest()
 }
