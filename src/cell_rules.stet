@@ -123,13 +123,14 @@ spec fn Split.is_of(self, guest: Guest) -> Bool {
   guest.is_divided_by(@count) and @cell == guest.share(@count)
 }
 
-// If the request has cells, each node has no cores, or has room for a cell and just its cores.
+// If the request has cells, each node offers exactly one cell's cores and memory, or nothing. The
+// bound counts on all that's offered, so any more would keep the search from skipping branches.
 spec fn Host.is_trimmed_for(self, request: Request) -> Bool {
   if request.split is some(split) {
     split.is_of(request.guest) and every node in @nodes {
-      node.free_cores == 0
-        or (node.free_cores == split.cell.cpus
-          and has_room_for_cell(node, split.cell, request.allowance))
+      room = room_of(node, request.allowance)
+      (node.free_cores == 0 and room == 0)
+        or (node.free_cores == split.cell.cpus and room == split.cell.memory)
     }
   }
 }

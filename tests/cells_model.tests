@@ -147,3 +147,29 @@ test "skipping branches doesn't change a ranking in cells" {
 
   expect placed > 150 and cut_short > 50
 }
+
+// Two searches that take different steps would differ under some limit, so this needs no clock.
+test "an allowance that lets no more nodes hold a cell adds no steps to the search" {
+  var rng = random.new(4), cut_short = 0
+  for _ in 0..400 {
+    host = random_host(edit rng, 9)
+    cells = 1 + rng.below(6)
+    plain = Question {
+      guest: Guest { cpus: cells * (1 + rng.below(3)), memory: cells * (1 + rng.below(3)) },
+      cells: :exactly(cells),
+      allowance: none,
+      count: 1 + rng.below(5),
+    }
+
+    marked = Question { ..plain, allowance: 1 << rng.below(57) }
+    if marked.holders(host, cells) != plain.holders(host, cells) { continue }
+    for max_steps in 0..1 << 9 {
+      (expected, found) = (plain.ask(host, max_steps), marked.ask(host, max_steps))
+      expect found.is_cut_short == expected.is_cut_short and found.placements == expected.placements
+      if not expected.is_cut_short { break }
+      cut_short += 1
+    }
+  }
+
+  expect cut_short > 500
+}
