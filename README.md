@@ -155,7 +155,8 @@ not node 2: it's short of 4 cores to hold a cell
   a cell, even if more would score better. If there's none, you get the answer for the largest
   number that divides both and isn't above the number of nodes.
 - A node can hold a cell if it has the free cores and the free memory for one. Only the marked call
-  adds its allowance.
+  adds its allowance. If that lets no more nodes hold a cell, both calls take the same steps, and
+  about as long.
 - Every set of that many such nodes is a candidate, packed or not. Scores, order, ties, `count` and
   `max_steps` work as above, and `max_steps` never changes the number of cells.
 

@@ -2,17 +2,16 @@
 
 part of numa
 
-// The same nodes can hold a cell on both hosts, and would be overcommitted by as much.
+// The nodes that can hold a cell on the host, with the allowance, have just enough free here.
 spec fn Host.is_trimmed_from(self, host: Host, cell: Guest, allowance: Int) -> Bool {
   @distances == host.distances
     and @load_costs == host.load_costs
     and @nodes.size == host.nodes.size
     and every number, node in @nodes {
       if has_room_for_cell(host.nodes[number], cell, allowance) {
-        node.free_cores == cell.cpus
-          and node.free_memory == min(host.nodes[number].free_memory, cell.memory)
+        node.free_cores == cell.cpus and node.free_memory == cell.memory
       } else {
-        node.free_cores == 0
+        node.free_cores == 0 and node.free_memory == 0
       }
     }
 }
@@ -41,9 +40,9 @@ proof fn trimming_keeps_room(
 ) {
   require host.fits_in_cells(guest, allowance, count)
   require trimmed.is_trimmed_from(host, guest.share(count), allowance)
-  claim has_room(trimmed.nodes, guest, allowance)
+  claim has_room(trimmed.nodes, guest, 0)
 
-  cells_that_fit_have_room(trimmed, guest, allowance, count)
+  cells_that_fit_have_room(trimmed, guest, 0, count)
 }
 
 // A layout in cells has one node for each cell, and each of them can hold one.
@@ -128,13 +127,13 @@ proof fn trimming_keeps_placement(
 ) {
   require split.is_of(request.guest)
     and trimmed.is_trimmed_from(host, split.cell, request.allowance)
-  require trimmed.satisfies(request, placement)
-  require trimmed.is_best_on_its_nodes(request.guest, request.allowance, placement, split.cell)
-  claim host.satisfies(request, placement)
+  require trimmed.is_placement_of(request.guest, placement)
+  require trimmed.is_best_on_its_nodes(request.guest, 0, placement, split.cell)
+  claim host.satisfies(request, host.with_overcommit(placement))
   claim placement.layout.is_made_of(split.cell) and placement.cpu_nodes.size == split.count
 
   trimming_keeps_costs(host, trimmed, placement.layout)
-  candidate_has_all_cells(trimmed, request.guest, request.allowance, split, placement.layout)
+  candidate_has_all_cells(trimmed, request.guest, 0, split, placement.layout)
   same_members_sorted(placement.cpu_nodes, placement.layout.cpu_nodes(), (a, b) => a < b)
 }
 
@@ -145,10 +144,15 @@ proof fn trimming_leaves_nothing_out(
   allowance: Memory,
   cell: Guest,
   count: Int,
+  found: [Placement],
   placements: [Placement],
 ) {
   require trimmed.is_trimmed_from(host, cell, allowance)
-  require trimmed.leaves_nothing_out(guest, allowance, count, placements, cell)
+  require trimmed.leaves_nothing_out(guest, 0, count, found, cell)
+  require placements.size == found.size and every at, placement in found {
+    placements[at].cpu_nodes == placement.cpu_nodes and placements[at].score == placement.score
+  }
+
   claim host.leaves_nothing_out(guest, allowance, count, placements, cell)
 
   prove every layout: Layout {
@@ -156,7 +160,7 @@ proof fn trimming_leaves_nothing_out(
       accounts_for(placements, count, host.total_of(guest, layout), layout.cpu_nodes())
     }
   } by {
-    prove trimmed.is_candidate(guest, allowance, layout, cell)
+    prove trimmed.is_candidate(guest, 0, layout, cell)
     trimming_keeps_costs(host, trimmed, layout)
   }
 }

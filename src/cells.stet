@@ -95,22 +95,25 @@ fn Host.rank_in_cells(
   missing = @missing_nodes(split, allowance)
   var placements = List<Placement>(), is_cut_short = false
   if missing == 0 {
+    // The allowance only decides which nodes can hold a cell, so the search goes without it.
     trimmed = @trimmed_to(split.cell, allowance)
     proof trimming_keeps_room(self, trimmed, guest, allowance, split.count)
-    (placements, is_cut_short) = trimmed.search(request, options)
-    prove every placement in placements {
+    (placements, is_cut_short) = trimmed.search(Request { guest, allowance: 0, split }, options)
+    spec found = placements
+    placements = placements.map(placement => @with_overcommit(placement))
+    prove every at, placement in placements {
       @satisfies(request, placement)
         and placement.layout.is_made_of(split.cell)
         and placement.cpu_nodes.size == split.count
     } by {
-      trimming_keeps_placement(self, trimmed, request, split, placement)
+      trimming_keeps_placement(self, trimmed, request, split, found[at])
     }
 
     prove if not is_cut_short {
       @leaves_nothing_out(guest, allowance, options.count, placements, split.cell)
     } by {
       trimming_leaves_nothing_out(
-        self, trimmed, guest, allowance, split.cell, options.count, placements,
+        self, trimmed, guest, allowance, split.cell, options.count, found, placements,
       )
     }
   }
@@ -133,21 +136,28 @@ fn Host.rank_in_cells(
   Ranking { placements, rejections, is_cut_short }
 }
 
-// The host as a guest in cells sees it. A node has exactly one cell's cores, or none if it can't
-// hold a cell, so every set that the search fills has one node for each cell. Spare memory is
-// dropped too, which makes more of the nodes twins.
+// The host as a guest in cells sees it. A node has exactly one cell's cores and memory, or nothing
+// if it can't hold a cell, so every set that the search fills has one node for each cell. With no
+// memory to spare, the bound is tighter and more of the nodes are twins.
 fn Host.trimmed_to(self, cell: Guest, allowance: Memory) -> Host {
   claim result.is_trimmed_from(self, cell, allowance)
 
   nodes = @nodes.map(node => {
     if node.can_hold(cell, allowance) {
-      Node { ..node, free_cores: cell.cpus, free_memory: min(node.free_memory, cell.memory) }
+      Node { ..node, free_cores: cell.cpus, free_memory: cell.memory }
     } else {
-      Node { ..node, free_cores: 0, free_memory: -allowance }
+      Node { ..node, free_cores: 0, free_memory: 0 }
     }
   })
 
   Host { ..self, nodes }
+}
+
+// A placement that was found on the trimmed host, with what it overcommits on this one.
+fn Host.with_overcommit(self, placement: Placement) -> Placement {
+  proved require @is_shaped_for(placement.layout)
+
+  Placement { ..placement, overcommit: @overcommit(placement.layout.memory) }
 }
 
 // Puts one cell on each of these nodes, or returns none if there isn't one node for each cell.
