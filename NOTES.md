@@ -59,9 +59,6 @@ None.
 - Within one placement, memory that's equally good is taken from the lowest node first, but free
   memory goes before any that's overcommitted. If CPUs can be split in equally good ways, the
   highest node is the one that isn't filled.
-- Overcommitting adds nothing to a score, since that would break rule 5. So the marked call may
-  overcommit a near node while a far one has memory free. To overcommit only as a last resort, call
-  `place` first, as the demo does.
 - Distances needn't be symmetric, and a node needn't be nearest to itself.
 - Rejections come in order of node number.
 - A node's busyness is rounded to the nearest millionth, so loads that differ by less may tie.

@@ -241,8 +241,24 @@ Only `place_overcommitted` and `start_overcommitted` give a node more memory tha
 placement's `overcommit` says how much more, and once it's started, the node's free memory is
 negative. Give both calls the same allowance. The plain `stop` stops any guest.
 
-Both are marked as opt-outs. Another package can't call either without a grant for it, and a program
-can keep them to one module with a line for each in its limits:
+**The marked call may overcommit a guest that fits.** Overcommitting adds nothing to a score, so the
+call does it for any gain, however small, or to win a tie. Take two nodes that are 21 apart, with 8
+cores and 32 memory each, and a CPU load of 0.001 on node 1. For 16 CPUs and 64 memory, `place` gives
+memory `[32, 32]`, at 15.505309. With an allowance of 32, the marked call gives `[64, 0]`, at
+15.505000, which overcommits node 0 by 32 and leaves node 1's memory empty.
+
+To overcommit only as a last resort, call `place` first, and make the marked call only if that gives
+no placement, as demo/main.stet does:
+
+```stet
+var ranking = host.place(guest, options)
+if ranking.placements.is_empty() { ranking = host.place_overcommitted(guest, allowance, options) }
+```
+
+The marked call may still overcommit by more than the guest needs, so keep the allowance small.
+
+Both marked calls are opt-outs. Another package can't call either without a grant for it, and a
+program can keep them to one module with a line for each in its limits:
 
     only src/main may use sim/numa.Host.place_overcommitted
     only src/main may use sim/numa.Host.start_overcommitted

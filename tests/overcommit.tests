@@ -1,5 +1,5 @@
-import numa { Guest }
-import ./samples { node, row_of }
+import numa { Guest, Layout }
+import ./samples { node, row_of, sockets_of }
 
 test "only the marked call places a guest whose memory isn't free" {
   host = row_of([node(4, 8)])
@@ -32,6 +32,18 @@ test "memory that's equally good is overcommitted on the lowest node first" {
   host = row_of([node(4, 8), node(4, 8)])
   placement = host.place_overcommitted(Guest { cpus: 8, memory: 21 }, allowance: 4).placements[0]
   expect placement.layout.memory == [12, 9] and placement.overcommit == [4, 1]
+}
+
+test "the marked call overcommits a guest that fits, if that scores better by however little" {
+  host = sockets_of(1, [node(8, 32), node(8, 32, cpu_load: 0.001)])
+  guest = Guest { cpus: 16, memory: 64 }
+  plain = host.place(guest).placements[0]
+  expect plain.layout == Layout { cpus: [8, 8], memory: [32, 32] }
+    and plain.score.total == 15.505309
+
+  marked = host.place_overcommitted(guest, allowance: 32).placements[0]
+  expect marked.layout == Layout { cpus: [8, 8], memory: [64, 0] } and marked.score.total == 15.505
+  expect marked.overcommit == [32, 0]
 }
 
 test "the largest allowance doesn't overflow" {
