@@ -96,25 +96,40 @@ Each node that no placement in the ranking uses is rejected.
 | `:not_tried` | It could hold the whole guest, but `max_steps` stopped the search first. |
 
 A shortfall of memory, for a node, a cell or the whole host, is the least that you must free to make
-room, counting the marked call's allowance. So a node with -24 free is short of 40 for a guest of 16,
-or of 24 with an allowance of 16, and a shortfall can be above the limit on memory. The whole host's
-may be freed on any nodes, and it's always enough to free it on the one with the most free memory.
-So it only includes overcommit if every node is overcommitted beyond the allowance.
+room, counting the marked call's allowance. So a node with -24 free is short of 40 for a guest of
+16, or of 24 with an allowance of 16, and a shortfall can be above the limit on memory. The whole
+host's may be freed on any nodes, and it's always enough to free it on the one with the most free
+memory. So it only includes overcommit if every node is overcommitted beyond the allowance.
 
 **On a host of more than about 16 nodes, set `max_steps`.** The search is exact, so its time can
 grow exponentially when a guest spans many nodes. `Options { max_steps: 1_000 }` stops it after that
 many sets of nodes. You still get a placement if the guest fits, and `is_cut_short` says that there
-may be better ones. It isn't a time limit, since a step costs more on a larger host. We measured
-these times, most with bench/main.stet:
+may be better ones. It isn't a time limit, since a step costs more on a larger host.
+
+These times are examples, and not limits. They're for `place`, without cells, for the best three, on
+the hosts of bench/main.stet. The marked call searches differently, so time it with your allowance.
+
+- *In sockets*, four nodes share a socket and sixteen a board, at distances of 10, 12, 21 and 32.
+- Each node has 16 cores and 64 memory free, and is *idle*, or *nearly idle* with loads under 0.02.
+  On a *busy* host, a node has 8 to 24 cores, 32 to 96 memory and loads up to 1.
+- On a *nearly full* host, node i is idle, and has 1 + i % 4 cores and four times that in memory.
+- A row is for idle, nearly idle and busy hosts unless it says otherwise, and a *node's worth* is 16
+  CPUs and 64 memory.
 
 | Host | Guest | Time |
 |-|-|-|
-| 16 nodes | any that we tried | under 0.2 s, and mostly a few ms |
-| 64 nodes in sockets | up to 16 nodes' worth | mostly under 1 s, and 13 s at worst |
-| 32 or 64 nodes, with near ties or patternless distances | 8 nodes' worth | 8 s or far more, but under 0.3 s with 1,000 steps |
-| 1,024 nodes | fits on any node | about 1 s |
-| 1,024 nodes | 32 nodes' worth | 30 s with 1,000 steps |
-| 1,024 nodes | 128 or 512 nodes' worth | 75 s or over 6 minutes, even with 0 steps |
+| 16 nodes, even nearly full | any that we tried | under 0.2 s, and mostly a few ms |
+| 64 nodes in sockets | 1 to 16 whole nodes' worth | mostly under 1 s, but up to 13 s if nearly idle |
+| 64 nodes in sockets, nearly idle | 128 CPUs and 1,024 memory | 40 s, or 0.1 s with 1,000 steps |
+| 64 nodes in sockets, idle | 128 CPUs and 2,048 memory | 3 minutes, or 0.1 s with 1,000 steps |
+| 64 nodes in sockets, nearly full | 48 CPUs and 192 memory | over 5 minutes, or 0.2 s with 1,000 steps |
+| 32 or 64 nodes, with patternless distances | 8 nodes' worth | 13 s or far more, but under 0.3 s with 1,000 steps |
+| 1,024 nodes in sockets | half a node's worth | 0.2 to 2 s |
+| 1,024 nodes in sockets | 32 nodes' worth | a minute or more with 1,000 steps |
+| 1,024 nodes in sockets | 128 nodes' worth | over 2 minutes, even with 1 step |
+
+**So on 64 nodes, a nearly full host or a guest with much memory per CPU can take minutes,** even if
+the guest is small or the host is idle.
 
 `count` is meant to be small. Asking for all 184,756 placements on 20 nodes took 38 s.
 
@@ -170,18 +185,21 @@ A node that no placement uses gets the first of these reasons that's true.
 | `:cell_outranked` | It could hold a cell, but every candidate that uses it ranks behind all of the placements. |
 | `:cell_not_tried` | It could hold a cell, but the search was cut short. This then takes the place of `:cell_outranked`. |
 
-The search is exact here too, so set `max_steps` on a large host. We measured these times for the
-best three, on idle, nearly idle and busy hosts, most with bench/main.stet:
+The search is exact here too, so set `max_steps` on a large host. These times are for `place`, for
+the best three, on the hosts above, with cells of up to a node's worth. They hold for the marked call
+if its allowance lets no more nodes hold a cell. Otherwise it has more sets to search: on 64 busy
+nodes in sockets, 16 cells of a node's worth took 0.3 s, but 4 s with an allowance of 64.
 
 | Host | Cells | Time |
 |-|-|-|
 | 16 nodes | any that we tried | under 0.05 s |
-| 64 nodes in sockets | up to 16 | mostly under 0.3 s, and 1 s at worst |
+| 64 nodes in sockets | up to 16 | mostly under 0.3 s, and up to 1 s |
+| 64 nodes in sockets, nearly full | 16, of 2 CPUs and 8 memory | 8 s |
 | 64 nodes in sockets | 32 | 0.1 s if they're idle, and otherwise over 2 minutes |
 | 64 nodes, with patternless distances | 4 or 8 | 0.4 s or over 2 minutes |
-| 64 nodes of either kind | 8 to 48 | under 0.05 s with 1,000 steps |
-| 256 nodes in sockets | 4 or 8 | 0.1 to 4 s |
-| 1,024 nodes in sockets | 1 or 2 | 0.1 to 1 s |
+| 64 nodes, in sockets or patternless | 8 to 48 | under 0.05 s with 1,000 steps |
+| 256 nodes in sockets | 4 or 8 | 0.1 to 6 s |
+| 1,024 nodes in sockets | 1 or 2 | 0.1 to 2 s |
 | 1,024 nodes in sockets | 4 | 1 s if they're busy, 19 s if idle, and 98 s if nearly idle |
 | 1,024 nodes in sockets | 32 | 9 to 49 s with 1,000 steps |
 | 1,024 nodes in sockets | 128 or 512 | 82 s or over 2 minutes, even with 1 step |
@@ -243,8 +261,8 @@ negative. Give both calls the same allowance. The plain `stop` stops any guest.
 
 **The marked call may overcommit a guest that fits.** Overcommitting adds nothing to a score, so the
 call does it for any gain, however small, or to win a tie. Take two nodes that are 21 apart, with 8
-cores and 32 memory each, and a CPU load of 0.001 on node 1. For 16 CPUs and 64 memory, `place` gives
-memory `[32, 32]`, at 15.505309. With an allowance of 32, the marked call gives `[64, 0]`, at
+cores and 32 memory each, and a CPU load of 0.001 on node 1. For 16 CPUs and 64 memory, `place`
+gives memory `[32, 32]`, at 15.505309. With an allowance of 32, the marked call gives `[64, 0]`, at
 15.505000, which overcommits node 0 by 32 and leaves node 1's memory empty.
 
 To overcommit only as a last resort, call `place` first, and make the marked call only if that gives
@@ -371,6 +389,8 @@ Only the ranges of the whole numbers that you pass in, where you build them.
   from either call and even if it's cut short. The two are compared on small hosts.
 - Which error a bad host or layout gets, which limit a `NodeError` blames, the wording of errors and
   reasons, the default weights, options and load, and adding, subtracting and scaling loads.
+- That in cells, an allowance that lets no more nodes hold a cell adds no steps. The two calls are
+  compared under every limit on hosts of 9 nodes, and test/large.stet times them on one of 64.
 - That the search skips enough to finish on large hosts, for a few of up to 1,024 nodes. In cells,
   test/large.stet allows a second for each number of cells on one hard host of 16 nodes, and ten
   seconds for each of two requests on 64.

@@ -1,4 +1,5 @@
-// Times one ranking on a made-up host, whose nodes have about 16 cores and 64 GiB free.
+// Times one call of `place` on a made-up host, whose nodes have about 16 cores and 64 GiB free
+// unless it's crowded.
 
 import numa { Distance, Guest, Host, Load, Node, Options }
 import random
@@ -6,22 +7,27 @@ import random
 // A tiered host has four nodes to a socket, and four sockets to a board.
 type Topology = flat | tiered | scrambled
 
-// A quiet host's nodes differ only slightly in load, which gives the search many near ties.
-type State = idle | quiet | busy
+// A quiet host's nodes differ only slightly in load, which gives the search many near ties. A
+// crowded host is nearly full, with from 1 to 4 cores free on each node.
+type State = idle | quiet | busy | crowded
 
 // CELLS is a number, `fewest`, or `packed` for none.
 data Usage {}
 
 Usage is Shown {
   fn text(self) -> Text {
-    "usage: bench NODES flat|tiered|scrambled idle|quiet|busy CPUS GIB [CELLS [STEPS]]"
+    "usage: bench NODES flat|tiered|scrambled idle|quiet|busy|crowded CPUS GIB [CELLS [STEPS]]"
   }
 }
 
 fn make_host(size: Size, topology: Topology, state: State) -> Host {
   var rng = random.new(1)
-  nodes = List.filled_by(size, _ => {
+  nodes = List.filled_by(size, node => {
     if state == :idle { return Node { free_cores: 16, free_memory: 64 } }
+    if state == :crowded {
+      return Node { free_cores: 1 + node % 4, free_memory: 4 * (1 + node % 4) }
+    }
+
     load = Load { cpu: rng.float(), memory: rng.float(), bandwidth: rng.float() }
     if state == :quiet {
       return Node { free_cores: 16, free_memory: 64, load: load * 0.02 }
