@@ -1,6 +1,6 @@
 // Ranks placements on hosts as large as any real one, where trying every set of nodes wouldn't end.
 
-import numa { Distance, Guest, Host, Layout, Load, Node, Options, Ranking }
+import numa { Distance, Guest, Host, Layout, Load, Node, Options, Ranking, Shortfall }
 import random
 
 data WrongRanking { host: Text }
@@ -115,10 +115,24 @@ fn check_largest_guest() {
     memory: List.filled(1_024, 1 << 46),
   }
 
-  started = host.start(layout, Load { cpu: 0.125 })
-  if started.nodes[1_023] != (Node { free_cores: 0, free_memory: 0, load: Load { cpu: 8.0 } })
-      or started.stop(layout, Load { cpu: 0.125 }).nodes != nodes {
+  load_per_cpu = Load { cpu: 0.125, memory: 0.25 }
+  load = Load { cpu: 8.0, memory: 0.25 * 65_535.0 / 1_024.0 }
+  started = host.start(layout, load_per_cpu)
+  if started.nodes[1_023] != (Node { free_cores: 0, free_memory: 0, load })
+      or started.stop(layout, load_per_cpu).nodes != nodes {
     fail WrongNodes {}
+  }
+}
+
+// Every node is as far below zero as it can be, but for one that's a unit nearer.
+fn check_largest_shortfall() {
+  most = 1 << 56
+  var nodes = List.filled(1_024, Node { free_cores: 64, free_memory: -most })
+  nodes[700].free_memory += 1
+  host = Host.new(nodes, idle_host(1_024, by_socket).distances)
+  ranking = host.place(Guest { cpus: 65_535, memory: most })
+  if ranking.rejections[0].reason != :host_too_small(Shortfall { cores: 0, memory: 2 * most - 1 }) {
+    fail WrongRanking { host: "1,024 overcommitted nodes" }
   }
 }
 
@@ -147,4 +161,5 @@ fn main() {
   check_cells_on_64_nodes()
   check_needless_allowance()
   check_largest_guest()
+  check_largest_shortfall()
 }
