@@ -32,13 +32,6 @@ proof fn roomiest_node_takes_least(
   }
 }
 
-proof fn nothing_needs_freeing(nodes: [Node], guest: Guest, allowance: Int) {
-  require nodes.sum(node => room_of(node, allowance)) >= guest.memory
-  claim is_least_to_free(nodes, guest, allowance, 0)
-
-  freeing_on_one_node(nodes, allowance, 0, 0)
-}
-
 proof fn freeing_on_one_node(nodes: [Node], allowance: Int, number: Int, amount: Int) {
   spec freed = nodes.map(_ => 0).with_item_at(number, amount)
 

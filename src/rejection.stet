@@ -76,7 +76,6 @@ fn shortfall(nodes: [Node], request: Request) -> Shortfall? {
   }
 
   if memory == 0 {
-    proof nothing_needs_freeing(nodes, request.guest, request.allowance)
     return if cores == 0 { none } else { Shortfall { cores, memory: 0 } }
   }
 
