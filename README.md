@@ -186,9 +186,9 @@ A node that no placement uses gets the first of these reasons that's true.
 | `:cell_not_tried` | It could hold a cell, but the search was cut short. This then takes the place of `:cell_outranked`. |
 
 The search is exact here too, so set `max_steps` on a large host. These times are for `place`, for
-the best three, on the hosts above, with cells of up to a node's worth. They hold for the marked call
-if its allowance lets no more nodes hold a cell. Otherwise it has more sets to search: on 64 busy
-nodes in sockets, 16 cells of a node's worth took 0.3 s, but 4 s with an allowance of 64.
+the best three, on the hosts above, with cells of up to a node's worth. They hold for the marked
+call if its allowance lets no more nodes hold a cell. Otherwise it has more sets to search: on 64
+busy nodes in sockets, 16 cells of a node's worth took 0.3 s, but 4 s with an allowance of 64.
 
 | Host | Cells | Time |
 |-|-|-|
@@ -311,7 +311,8 @@ or stopping a guest twice, can still get a real node more than it has.
 - Every node is either used or rejected once, in order of number, and a full node has nothing to
   give. No node is `:not_tried` or `:cell_not_tried` unless the search was cut short.
 - A shortfall has exactly the cores that are missing. Freeing its memory on the right node makes
-  room for the guest's or the cell's memory, and freeing less never does, on any of those nodes.
+  room for the guest's or the cell's memory. Freeing less never does, even if the whole host's is
+  spread over several nodes.
 - The search is only cut short once it has tried `max_steps` sets of nodes. It only goes past that
   to find its first placement, and then tries at most one more set in all than the host has nodes.
 - The call ends and doesn't panic.
