@@ -1,19 +1,11 @@
-import numa { CellError, Guest, Host, Layout, Options, Points, Ranking, Shortfall }
-import ./samples { node, sockets_of }
+import numa { CellError, Guest, Host, Layout, Options, Ranking, Shortfall }
+import ./samples { messages, node, places, sockets_of }
 
 const fewest: Options = Options { cells: :fewest }
 
 fn in_cells(count: Int) -> Options { Options { cells: :exactly(count) } }
 
-fn places(ranking: Ranking) -> List<(List<Size>, Points)> {
-  ranking.placements.map(placement => (placement.cpu_nodes, placement.score.total))
-}
-
 fn layouts(ranking: Ranking) -> List<Layout> { ranking.placements.map(it => it.layout) }
-
-fn reasons(ranking: Ranking) -> List<Text> {
-  ranking.rejections.map(rejection => "{rejection.node}: {rejection.reason}")
-}
 
 test "a wide guest gets equal cells, but only if it asks for them" {
   host = sockets_of(1, [node(24, 256), node(24, 256)])
@@ -32,7 +24,7 @@ test "cells that are near each other, on idle nodes, rank higher" {
   guest = Guest { cpus: 8, memory: 32 }
   three = host.place(guest, in_cells(2))
   expect places(three) == [([2, 3], 11), ([1, 2], 15.5), ([1, 3], 15.5)]
-  expect reasons(three) == ["0: it could hold a cell, but other placements rank higher"]
+  expect messages(three) == ["0: it could hold a cell, but other placements rank higher"]
 
   four = host.place(guest, Options { ..in_cells(2), count: 4 })
   expect places(four) == places(three) + [([0, 1], 16.056818)] and four.rejections.is_empty()
@@ -46,7 +38,7 @@ fn uneven_host() -> Host {
 test "each node says why the cells don't fit" {
   ranking = uneven_host().place(Guest { cpus: 8, memory: 32 }, in_cells(2))
   expect ranking.placements.is_empty()
-  expect reasons(ranking) == [
+  expect messages(ranking) == [
     "0: it could hold a cell, but 1 more node is needed",
     "1: it's short of 6 units of memory to hold a cell",
     "2: it has no cores or memory to give",
@@ -67,14 +59,14 @@ test "the marked call adds its allowance to what a cell may take" {
   enough = uneven_host().place_overcommitted(guest, 6, in_cells(2))
   expect layouts(enough) == [Layout { cpus: [4, 4, 0, 0], memory: [16, 16, 0, 0] }]
   expect places(enough) == [([0, 1], 11)] and enough.placements[0].overcommit == [0, 6, 0, 0]
-  expect reasons(enough) == [
+  expect messages(enough) == [
     "2: it's short of 4 cores and 10 units of memory to hold a cell",
     "3: it's short of 2 cores to hold a cell",
   ]
 
   too_little = uneven_host().place_overcommitted(guest, 5, in_cells(2))
   expect too_little.placements.is_empty()
-  expect reasons(too_little)[1] == "1: it's short of 1 unit of memory to hold a cell"
+  expect messages(too_little)[1] == "1: it's short of 1 unit of memory to hold a cell"
 }
 
 fn even_host() -> Host { sockets_of(2, List.filled(4, node(6, 32))) }
@@ -132,7 +124,7 @@ test "more cells than nodes is no error" {
   expect five.rejections.all(rejection => rejection.reason == :too_few_nodes(1))
 
   ten = even_host().place(Guest { cpus: 10, memory: 30 }, in_cells(10))
-  expect reasons(ten)[0] == "0: it could hold a cell, but 6 more nodes are needed"
+  expect messages(ten)[0] == "0: it could hold a cell, but 6 more nodes are needed"
 }
 
 test "one cell needs its cores and its memory on the same node" {
@@ -140,7 +132,7 @@ test "one cell needs its cores and its memory on the same node" {
   guest = Guest { cpus: 4, memory: 16 }
   ranking = host.place(guest, in_cells(1))
   expect ranking.placements.is_empty()
-  expect reasons(ranking) == [
+  expect messages(ranking) == [
     "0: it's short of 8 units of memory to hold a cell",
     "1: it's short of 4 cores to hold a cell",
   ]
@@ -151,14 +143,14 @@ test "one cell needs its cores and its memory on the same node" {
 test "a search that's cut short doesn't say that a node is outranked" {
   ranking = even_host().place(Guest { cpus: 3, memory: 3 }, Options { ..in_cells(3), max_steps: 0 })
   expect ranking.is_cut_short and places(ranking) == [([0, 1, 2], 15.333333)]
-  expect reasons(ranking) == ["3: it could hold a cell, but the search stopped first"]
+  expect messages(ranking) == ["3: it could hold a cell, but the search stopped first"]
 }
 
 test "a node that's already overcommitted only has what's left of the allowance" {
   host = sockets_of(1, [node(4, -3), node(4, -9)])
   ranking = host.place_overcommitted(Guest { cpus: 4, memory: 2 }, 5, in_cells(1))
   expect ranking.placements.map(it => it.overcommit) == [[2, 0]]
-  expect reasons(ranking) == ["1: it's short of 6 units of memory to hold a cell"]
+  expect messages(ranking) == ["1: it's short of 6 units of memory to hold a cell"]
 }
 
 test "the largest guest and allowance don't overflow" {

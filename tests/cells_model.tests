@@ -1,56 +1,45 @@
 // Compares rankings in cells with scoring every set of nodes there is.
 
-import numa { Cells, Guest, Host, Layout, Options, Ranking, Reason, Rejection, Score }
+import numa { Cells, Guest, Host, Layout, Options, Reason, Rejection, Score }
 import random
-import ./samples { Few, SampleHost, lack, random_host }
-
-data Question { guest: Guest, cells: Cells, allowance: Int?, count: Int }
-
-fn Question.ask(self, host: Host, max_steps: Size? = none) -> Ranking {
-  options = Options { count: @count, max_steps, cells: @cells }
-  allowance = @allowance else return host.place(@guest, options)
-  host.place_overcommitted(@guest, allowance, options)
-}
-
-fn Question.room(self, host: Host, node: Size) -> Int {
-  max(host.nodes[node].free_memory + (@allowance else 0), 0)
-}
+import ./samples { Few, Question, SampleHost, lack, random_host }
 
 fn numbers(host: Host) -> List<Size> { List<Size>.filled_by(host.nodes.size, node => node) }
 
-fn Question.holders(self, host: Host, cells: Int) -> List<Size> {
+fn holders(question: Question, host: Host, cells: Int) -> List<Size> {
   numbers(host).filter(node => {
-    host.nodes[node].free_cores * cells >= @guest.cpus
-      and @room(host, node) * cells >= @guest.memory
+    host.nodes[node].free_cores * cells >= question.guest.cpus
+      and question.room(host)[node] * cells >= question.guest.memory
   })
 }
 
-fn Question.cell_count(self, host: Host) -> Int {
-  if @cells is :exactly(count) { return count }
+fn cell_count(question: Question, host: Host) -> Int {
+  guest = question.guest
+  if question.options.cells is some(:exactly(count)) { return count }
   divisors =
-    numbers(host).map(node => node + 1).filter(n => @guest.cpus % n == 0 and @guest.memory % n == 0)
-  divisors.filter(n => @holders(host, n).size >= n).min() else divisors[divisors.size - 1]
+    numbers(host).map(node => node + 1).filter(n => guest.cpus % n == 0 and guest.memory % n == 0)
+  divisors.filter(n => holders(question, host, n).size >= n).min() else divisors[divisors.size - 1]
 }
 
 data Candidate { nodes: List<Size>, layout: Layout, overcommit: List<Int>, score: Score }
 
 // Every candidate, best first.
-fn Question.candidates(self, host: Host) -> List<Candidate> {
-  cells = @cell_count(host)
+fn candidates(question: Question, host: Host) -> List<Candidate> {
+  cells = cell_count(question, host)
   var sets: List<List<Size>> = [[]]
-  for node in @holders(host, cells) { sets = sets + sets.map(set => set + [node]) }
+  for node in holders(question, host, cells) { sets = sets + sets.map(set => set + [node]) }
 
   sets
     .filter(nodes => nodes.size == cells)
     .map(nodes => {
       layout = Layout {
         cpus: List.filled_by(host.nodes.size, node => if nodes.has(node) {
-          @guest.cpus / cells
+          question.guest.cpus / cells
         } else {
           0
         }),
         memory: List.filled_by(host.nodes.size, node => if nodes.has(node) {
-          @guest.memory / cells
+          question.guest.memory / cells
         } else {
           0
         }),
@@ -63,25 +52,28 @@ fn Question.candidates(self, host: Host) -> List<Candidate> {
     .sorted_by(candidate => (candidate.score.total.units, candidate.nodes))
 }
 
-fn Question.reason(self, host: Host, node: Size, is_cut_short: Bool) -> Reason {
-  allowance = @allowance else 0
-  if lack(host.nodes, @guest, allowance) is some(lacking) { return :host_too_small(lacking) }
-  if host.nodes[node].free_cores == 0 and @room(host, node) == 0 { return :full }
+fn reason(question: Question, host: Host, node: Size, is_cut_short: Bool) -> Reason {
+  allowance = question.allowance else 0
+  if lack(host.nodes, question.guest, allowance) is some(lacking) {
+    return :host_too_small(lacking)
+  }
 
-  cells = @cell_count(host)
-  cell = Guest { cpus: @guest.cpus / cells, memory: @guest.memory / cells }
+  if host.nodes[node].free_cores == 0 and question.room(host)[node] == 0 { return :full }
+
+  cells = cell_count(question, host)
+  cell = Guest { cpus: question.guest.cpus / cells, memory: question.guest.memory / cells }
   if lack([host.nodes[node]], cell, allowance) is some(lacking) {
     return :too_small_for_cell(lacking)
   }
 
-  holders = @holders(host, cells)
-  if holders.size < cells { return :too_few_nodes(cells - holders.size) }
+  missing = cells - holders(question, host, cells).size
+  if missing > 0 { return :too_few_nodes(missing) }
   if is_cut_short { :cell_not_tried } else { :cell_outranked }
 }
 
-fn Question.expect_the_right_answer(self, host: Host, max_steps: Size?) {
-  ranking = @ask(host, max_steps)
-  candidates = @candidates(host)
+fn expect_the_right_answer(question: Question, host: Host, max_steps: Size?) {
+  ranking = question.ask(host, max_steps)
+  all = candidates(question, host)
   given = ranking.placements.map(it => {
     Candidate {
       nodes: it.cpu_nodes,
@@ -92,16 +84,16 @@ fn Question.expect_the_right_answer(self, host: Host, max_steps: Size?) {
   })
 
   if ranking.is_cut_short {
-    expect max_steps is not none and 1 <= given.size <= @count
-    expect given == candidates.filter(candidate => given.has(candidate))
+    expect max_steps is not none and 1 <= given.size <= question.options.count
+    expect given == all.filter(candidate => given.has(candidate))
   } else {
-    expect given == candidates.first_items(@count)
+    expect given == all.first_items(question.options.count)
   }
 
   expect ranking.rejections
     == numbers(host)
       .filter(node => given.all(it => not it.nodes.has(node)))
-      .map(node => Rejection { node, reason: @reason(host, node, ranking.is_cut_short) })
+      .map(node => Rejection { node, reason: reason(question, host, node, ranking.is_cut_short) })
 }
 
 test "a ranking in cells is the best of all sets of nodes" (
@@ -114,13 +106,15 @@ test "a ranking in cells is the best of all sets of nodes" (
   [cells, cpus, memory, count] = sizes
   question = Question {
     guest: Guest { cpus: (cells + 1) * (cpus + 1), memory: (cells + 1) * (memory + 1) },
-    cells: if is_fewest { :fewest } else { :exactly(cells + 1) },
+    options: Options {
+      count: count + 1,
+      cells: if is_fewest { :fewest } else { :exactly(cells + 1) },
+    },
     allowance: allowance.map(n => Int(n)),
-    count: count + 1,
   }
 
-  question.expect_the_right_answer(sample.host(), none)
-  question.expect_the_right_answer(sample.host(), max_steps.map(n => Size(n)))
+  expect_the_right_answer(question, sample.host(), none)
+  expect_the_right_answer(question, sample.host(), max_steps.map(n => Size(n)))
 }
 
 // These hosts have twins and near ties, which the search skips.
@@ -129,16 +123,17 @@ test "skipping branches doesn't change a ranking in cells" {
   for _ in 0..400 {
     host = random_host(edit rng, 9)
     cells = 1 + rng.below(6)
+    guest = Guest { cpus: cells * (1 + rng.below(3)), memory: cells * (1 + rng.below(3)) }
+    asked: Cells = if rng.below(3) == 0 { :fewest } else { :exactly(cells) }
     question = Question {
-      guest: Guest { cpus: cells * (1 + rng.below(3)), memory: cells * (1 + rng.below(3)) },
-      cells: if rng.below(3) == 0 { :fewest } else { :exactly(cells) },
+      guest,
       allowance: if rng.below(2) == 0 { none } else { rng.below(3) },
-      count: 1 + rng.below(5),
+      options: Options { count: 1 + rng.below(5), cells: asked },
     }
 
     max_steps = rng.below(20)
-    question.expect_the_right_answer(host, none)
-    question.expect_the_right_answer(host, max_steps)
+    expect_the_right_answer(question, host, none)
+    expect_the_right_answer(question, host, max_steps)
 
     quick = question.ask(host, max_steps)
     if not quick.placements.is_empty() { placed += 1 }
@@ -156,13 +151,12 @@ test "an allowance that lets no more nodes hold a cell adds no steps to the sear
     cells = 1 + rng.below(6)
     plain = Question {
       guest: Guest { cpus: cells * (1 + rng.below(3)), memory: cells * (1 + rng.below(3)) },
-      cells: :exactly(cells),
+      options: Options { count: 1 + rng.below(5), cells: :exactly(cells) },
       allowance: none,
-      count: 1 + rng.below(5),
     }
 
     marked = Question { ..plain, allowance: 1 << rng.below(57) }
-    if marked.holders(host, cells) != plain.holders(host, cells) { continue }
+    if holders(marked, host, cells) != holders(plain, host, cells) { continue }
     for max_steps in 0..1 << 9 {
       (expected, found) = (plain.ask(host, max_steps), marked.ask(host, max_steps))
       expect found.is_cut_short == expected.is_cut_short and found.placements == expected.placements

@@ -1,12 +1,9 @@
 // Starting and stopping guests.
 
-import numa {
-  Guest, Host, Layout, LayoutError, Load, Node, NodeError, Options, Points, default_weights,
-}
+import numa { Guest, Host, Layout, LayoutError, Load, Node, NodeError, Options, default_weights }
 import random
-import ./samples { node, sockets_of }
+import ./samples { node, places, small, sockets_of }
 
-const small = Guest { cpus: 4, memory: 16 }
 const eighth = Load { cpu: 0.125 }
 const most_memory = 1 << 56
 
@@ -16,11 +13,6 @@ fn pair(first: Node, second: Node, weights: Load = default_weights) -> Host {
 
 fn idle_pair() -> Host { pair(node(8, 32), node(8, 32)) }
 
-// The node and the score of each of the small guest's placements.
-fn choices(host: Host) -> List<(Int, Points)> {
-  host.place(small).placements.map(it => (Int(it.cpu_nodes[0]), it.score.total))
-}
-
 test "starting a guest takes its share off a copy of the host" {
   host = idle_pair()
   layout = host.place(small).placements[0].layout
@@ -28,8 +20,8 @@ test "starting a guest takes its share off a copy of the host" {
 
   started = host.start(layout, eighth)
   expect started.nodes == [node(4, 16, cpu_load: 0.5), node(8, 32)]
-  expect choices(started) == [(1, 10), (0, 15.208333)]
-  expect host.nodes == [node(8, 32), node(8, 32)] and choices(host)[0] == (0, 10)
+  expect places(started.place(small)) == [([1], 10), ([0], 15.208333)]
+  expect host.nodes == [node(8, 32), node(8, 32)] and places(host.place(small))[0] == ([0], 10)
 }
 
 test "stopping a guest gives its share back" {
@@ -42,10 +34,10 @@ test "stopping a guest gives its share back" {
 test "the weights carry over" {
   host = pair(node(8, 32), node(8, 32), weights: Load { cpu: 2.0 })
   started = host.start(host.place(small).placements[0].layout, eighth)
-  expect choices(started) == [(1, 10), (0, 11.125)]
+  expect places(started.place(small)) == [([1], 10), ([0], 11.125)]
 
   stopped = started.stop(Layout { cpus: [0, 1], memory: [0, 1] })
-  expect choices(stopped) == [(1, 10), (0, 11.125)]
+  expect places(stopped.place(small)) == [([1], 10), ([0], 11.125)]
 }
 
 test "a layout of my own can fill a node, and adds no load unless I give one" {
@@ -82,7 +74,7 @@ test "a load that rounding leaves just below zero is no error" {
   both = idle_pair().start(layout, first).start(layout, second)
   emptied = both.stop(layout, first).stop(layout, second)
   expect -1e-15 < emptied.nodes[0].load.cpu < 0.0
-  expect choices(emptied) == [(0, 10), (1, 10)]
+  expect places(emptied.place(small)) == [([0], 10), ([1], 10)]
 }
 
 test "a guest that's just been started can be stopped, even from a load that's at a limit" {

@@ -1,21 +1,17 @@
 // Compares the rankings with trying every layout there is.
 
-import numa { Cores, Guest, Host, Layout, Memory, Options, Points, Ranking }
-import ./samples { Few, SampleHost, lack }
+import numa { Cores, Guest, Host, Layout, Memory, Options, Points }
+import ./samples { Few, Question, SampleHost, lack }
 
 type Amount = Int where 1 <= it <= 5
-data SampleRequest { cpus: Amount, memory: Amount, count: Amount, allowance: Few? }
 
-fn SampleRequest.guest(self) -> Guest { Guest { cpus: @cpus, memory: @memory } }
-
-fn SampleRequest.rank(self, host: Host) -> Ranking {
-  options = Options { count: @count }
-  allowance = @allowance else return host.place(@guest(), options)
-  host.place_overcommitted(@guest(), allowance, options)
-}
-
-fn SampleRequest.room(self, host: Host) -> List<Int> {
-  host.nodes.map(node => max(node.free_memory + (@allowance else 0), 0))
+fn question_of(amounts: [Amount; 3], allowance: Few?) -> Question {
+  [cpus, memory, count] = amounts
+  Question {
+    guest: Guest { cpus, memory },
+    options: Options { count },
+    allowance: allowance.map(n => Int(n)),
+  }
 }
 
 data Entry { total: Points, cpu_nodes: List<Size> }
@@ -67,16 +63,21 @@ fn plain_ranking(host: Host, totals: [(List<Int>, Points)]) -> List<Entry> {
   entries.filter(entry => seen.add(entry.cpu_nodes))
 }
 
-test "the ranking is the best of all layouts" (sample: SampleHost, request: SampleRequest) {
+test "the ranking is the best of all layouts" (
+  sample: SampleHost,
+  amounts: [Amount; 3],
+  allowance: Few?,
+) {
   host = sample.host()
-  guest = request.guest()
-  room = request.room(host)
-  placements = request.rank(host).placements
+  question = question_of(amounts, allowance)
+  guest = question.guest
+  room = question.room(host)
+  placements = question.ask(host).placements
   totals = best_totals(host, guest, room)
 
   expect placements.first()?.score.total == totals.map(((_, total)) => total).min()
   expect placements.map(it => Entry { total: it.score.total, cpu_nodes: it.cpu_nodes })
-    == plain_ranking(host, totals).first_items(request.count)
+    == plain_ranking(host, totals).first_items(question.options.count)
 
   for placement in placements {
     expect placement.score == host.score(placement.layout)
@@ -94,13 +95,15 @@ test "the ranking is the best of all layouts" (sample: SampleHost, request: Samp
 
 test "equally good layouts on the same nodes are chosen as the notes say" (
   sample: SampleHost,
-  request: SampleRequest,
+  amounts: [Amount; 3],
+  allowance: Few?,
 ) {
   host = sample.host()
-  guest = request.guest()
-  room = request.room(host)
+  question = question_of(amounts, allowance)
+  guest = question.guest
+  room = question.room(host)
   totals = best_totals(host, guest, room)
-  for placement in request.rank(host).placements {
+  for placement in question.ask(host).placements {
     // The highest node is the one that isn't filled, which leaves the most CPUs on the lowest.
     cpu_ties = totals.filter(((cpus, total)) => {
       total == placement.score.total
@@ -124,12 +127,16 @@ test "equally good layouts on the same nodes are chosen as the notes say" (
   }
 }
 
-test "each node is used or has a true reason" (sample: SampleHost, request: SampleRequest) {
+test "each node is used or has a true reason" (
+  sample: SampleHost,
+  amounts: [Amount; 3],
+  allowance: Few?,
+) {
   host = sample.host()
-  guest = request.guest()
-  ranking = request.rank(host)
-  room = request.room(host)
-  allowance = request.allowance else 0
+  question = question_of(amounts, allowance)
+  guest = question.guest
+  ranking = question.ask(host)
+  room = question.room(host)
 
   unused = List<Size>.filled_by(host.nodes.size, node => node).filter(node => {
     ranking.placements.all(it => it.layout.cpus[node] == 0 and it.layout.memory[node] == 0)
@@ -142,17 +149,17 @@ test "each node is used or has a true reason" (sample: SampleHost, request: Samp
     memory = room[rejection.node]
     expect ranking.placements.is_empty() == (rejection.reason is :host_too_small(_))
     match rejection.reason {
-      :host_too_small(lacking) => expect lacking == lack(host.nodes, guest, allowance)
+      :host_too_small(lacking) => expect lacking == lack(host.nodes, guest, allowance else 0)
       :not_tried => expect false
       :too_small_for_cell(_) | :too_few_nodes(_) | :cell_outranked | :cell_not_tried => expect false
       :full => expect cores == 0 and memory == 0
       :too_small(lacking) => {
-        expect lacking == lack([host.nodes[rejection.node]], guest, allowance)
+        expect lacking == lack([host.nodes[rejection.node]], guest, allowance else 0)
         expect cores + memory > 0
       }
       :outranked(score) => {
         expect cores >= guest.cpus and memory >= guest.memory
-        expect ranking.placements.size == request.count
+        expect ranking.placements.size == question.options.count
         expect ranking.placements.all(placement => placement.score.total <= score.total)
         expect score == host.score(Layout {
           cpus: List.filled_by(room.size, node => if node == rejection.node {

@@ -1,15 +1,11 @@
-import numa { Guest, Host, Layout, Load, Node, Options, Ranking }
-import ./samples { node, row_of }
-
-fn cpu_nodes(ranking: Ranking) -> List<List<Size>> {
-  ranking.placements.map(placement => placement.cpu_nodes)
-}
+import numa { Guest, Host, Layout, Load, Node, Options }
+import ./samples { node, places, row_of }
 
 test "a guest that fits on one node goes to the least busy" {
   host =
     row_of([node(8, 16, cpu_load: 0.5), node(8, 16, cpu_load: 0.1), node(8, 16, cpu_load: 0.3)])
   ranking = host.place(Guest { cpus: 4, memory: 16 })
-  expect cpu_nodes(ranking) == [[1], [2], [0]]
+  expect places(ranking) == [([1], 11.125), ([2], 13.1875), ([0], 15.208333)]
   expect ranking.placements[0].layout.cpus == [0, 4, 0]
   expect ranking.placements[0].layout.memory == [0, 16, 0]
 }
@@ -20,8 +16,10 @@ test "by default, the search gives three placements and is never cut short" {
 
 test "distance is weighed against load" {
   guest = Guest { cpus: 2, memory: 4 }
-  expect cpu_nodes(row_of([node(2, 4, cpu_load: 0.9), node(2, 0)]).place(guest)) == [[0], [1]]
-  expect cpu_nodes(row_of([node(2, 4, cpu_load: 1.1), node(2, 0)]).place(guest)) == [[1], [0]]
+  expect places(row_of([node(2, 4, cpu_load: 0.9), node(2, 0)]).place(guest))
+    == [([0], 19.45), ([1], 20.45)]
+  expect places(row_of([node(2, 4, cpu_load: 1.1), node(2, 0)]).place(guest))
+    == [([1], 20.458333), ([0], 21.458333)]
 }
 
 test "memory spills to the nearest node, and then to the least busy" {
@@ -38,10 +36,11 @@ test "a guest that's too large for a node spans the nearest ones" {
 test "ties go to the lowest node numbers" {
   nodes = List.filled(4, node(4, 8))
   host = Host.new(nodes, List.filled(4, [10, 10, 10, 10]))
-  expect cpu_nodes(host.place(Guest { cpus: 4, memory: 8 })) == [[0], [1], [2]]
+  expect places(host.place(Guest { cpus: 4, memory: 8 })) == [([0], 10), ([1], 10), ([2], 10)]
 
   wide = host.place(Guest { cpus: 6, memory: 9 }, Options { count: 99 })
-  expect cpu_nodes(wide) == [[0, 1], [0, 2], [0, 3], [1, 2], [1, 3], [2, 3]]
+  expect places(wide)
+    == [([0, 1], 10), ([0, 2], 10), ([0, 3], 10), ([1, 2], 10), ([1, 3], 10), ([2, 3], 10)]
   expect wide.placements[0].layout.cpus == [4, 2, 0, 0]
   expect wide.placements[0].layout.memory == [8, 1, 0, 0]
 }
@@ -57,7 +56,7 @@ test "CPUs aren't spread over an extra node just to win a tie" {
 test "CPUs aren't spread over nodes that could each hold them, even to beat an alternative" {
   host = row_of([node(4, 8), node(4, 8), node(4, 8, cpu_load: 1.0)])
   ranking = host.place(Guest { cpus: 4, memory: 8 })
-  expect cpu_nodes(ranking) == [[0], [1], [2]]
+  expect places(ranking) == [([0], 10), ([1], 10), ([2], 20.227272)]
   spread = host.score(Layout { cpus: [3, 1, 0], memory: [8, 0, 0] })
   expect spread.total < ranking.placements[2].score.total
 }
@@ -65,7 +64,7 @@ test "CPUs aren't spread over nodes that could each hold them, even to beat an a
 test "a guest can take all that's free, and no more" {
   host = row_of([node(3, 5), node(2, -4), node(0, 2)])
   whole = host.place(Guest { cpus: 5, memory: 7 })
-  expect cpu_nodes(whole) == [[0, 1]] and whole.placements[0].layout.memory == [5, 0, 2]
+  expect places(whole) == [([0, 1], 17.428571)] and whole.placements[0].layout.memory == [5, 0, 2]
   expect host.place(Guest { cpus: 6, memory: 7 }).placements.is_empty()
   expect host.place(Guest { cpus: 5, memory: 8 }).placements.is_empty()
 }
@@ -74,5 +73,6 @@ test "the largest guest fits on the largest nodes" {
   most = Load {} + 1000
   nodes = List.filled(130, Node { free_cores: 65_535, free_memory: 1 << 56, load: most })
   host = Host.new(nodes, List.filled(130, List.filled(130, 65_535)), most)
-  expect cpu_nodes(host.place(Guest { cpus: 65_535, memory: 1 << 56 })) == [[0], [1], [2]]
+  expect places(host.place(Guest { cpus: 65_535, memory: 1 << 56 }))
+    == [([0], 3_065_535.000015), ([1], 3_065_535.000015), ([2], 3_065_535.000015)]
 }

@@ -1,30 +1,54 @@
-// Hosts for the tests to share.
+// Hosts, calls and ways to read a ranking, for the tests to share.
 
-import numa { Distance, Guest, Host, Load, Node, Shortfall }
+import numa { Distance, Guest, Host, Load, Node, Options, Points, Ranking, Reason, Shortfall }
 import random
+
+pub const small = Guest { cpus: 4, memory: 16 }
 
 pub fn node(free_cores: Int, free_memory: Int, cpu_load: F64 = 0.0) -> Node {
   Node { free_cores, free_memory, load: Load { cpu: cpu_load } }
 }
 
-// Nodes in a row, where a node's own memory is 10 away and each hop adds 10.
-pub fn row_of(nodes: [Node]) -> Host {
-  distances = List.filled_by(nodes.size, from => {
-    List<Distance>.filled_by(nodes.size, to => 10 + 10 * (from - to).abs())
-  })
-
-  Host.new(nodes, distances)
+pub fn host_of(nodes: [Node], distance: fn(Int, Int) -> Distance) -> Host {
+  size = nodes.size
+  Host.new(nodes, List.filled_by(size, from => List.filled_by(size, to => distance(from, to))))
 }
+
+// Nodes in a row, where a node's own memory is 10 away and each hop adds 10.
+pub fn row_of(nodes: [Node]) -> Host { host_of(nodes, (from, to) => 10 + 10 * (from - to).abs()) }
 
 // Nodes in sockets of this size. A node is 10 from itself, 12 from its socket and 21 from the rest.
 pub fn sockets_of(size: Int, nodes: [Node]) -> Host {
-  distances = List.filled_by(nodes.size, from => {
-    List<Distance>.filled_by(nodes.size, to => {
-      if from == to { 10 } else if from / size == to / size { 12 } else { 21 }
-    })
+  host_of(nodes, (from, to) => {
+    if from == to { 10 } else if from / size == to / size { 12 } else { 21 }
   })
+}
 
-  Host.new(nodes, distances)
+// A placement call, which is the marked one if it has an allowance.
+pub data Question { guest: Guest, options: Options, allowance: Int? }
+
+// `max_steps` takes the place of the one in the options, so that a test can try several.
+pub fn Question.ask(self, host: Host, max_steps: Size? = none) -> Ranking {
+  options = Options { ..@options, max_steps }
+  allowance = @allowance else return host.place(@guest, options)
+  host.place_overcommitted(@guest, allowance, options)
+}
+
+// The most memory that the call may put on each node.
+pub fn Question.room(self, host: Host) -> List<Int> {
+  host.nodes.map(node => max(node.free_memory + (@allowance else 0), 0))
+}
+
+// The CPUs' nodes and the score of each placement.
+pub fn places(ranking: Ranking) -> List<(List<Size>, Points)> {
+  ranking.placements.map(placement => (placement.cpu_nodes, placement.score.total))
+}
+
+pub fn reasons(ranking: Ranking) -> List<Reason> { ranking.rejections.map(it => it.reason) }
+
+// Each rejected node's number, and its reason in words.
+pub fn messages(ranking: Ranking) -> List<Text> {
+  ranking.rejections.map(rejection => "{rejection.node}: {rejection.reason}")
 }
 
 // What these nodes lack for a guest, if anything. For the memory, it tries freeing more and more on

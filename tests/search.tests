@@ -1,9 +1,9 @@
 // The search can only skip a branch once it has all the placements that were asked for. So asking
 // for every placement gives a ranking in which nothing was skipped, to compare with.
 
-import numa { Distance, Guest, Host, Node, Options, Rejection }
+import numa { Cells, Guest, Host, Node, Options, Rejection }
 import random
-import ./samples { random_host }
+import ./samples { host_of, random_host }
 
 test "skipping branches doesn't change the ranking" {
   var rng = random.new(1)
@@ -19,11 +19,7 @@ test "skipping branches doesn't change the ranking" {
 }
 
 fn flat_host(nodes: [Node]) -> Host {
-  distances = List.filled_by(nodes.size, from => {
-    List<Distance>.filled_by(nodes.size, to => if from == to { 10 } else { 20 })
-  })
-
-  Host.new(nodes, distances)
+  host_of(nodes, (from, to) => if from == to { 10 } else { 20 })
 }
 
 // Over four billion sets of eight nodes tie here.
@@ -49,22 +45,12 @@ test "a search that's cut short says so, and still places the guest" {
 }
 
 // The first step is the empty set. Each later one is a single node here, and so gives a placement.
-test "both calls take exactly the steps that they're allowed" {
-  host = flat_host(List.filled(8, Node { free_cores: 1, free_memory: 1 }))
+test "both calls take exactly the steps that they're allowed, in cells or not" {
+  (free, cells) = each((1, none), (4, some(Cells.fewest)))
+  host = flat_host(List.filled(8, Node { free_cores: free, free_memory: free }))
   guest = Guest { cpus: 1, memory: 1 }
   max_steps = each(0..=10)
-  options = Options { count: 99, max_steps }
-  ranking = each(host.place(guest, options), host.place_overcommitted(guest, 1, options))
-  expect ranking.placements.size == (max_steps - 1).clamp(1, 8)
-  expect ranking.is_cut_short == (max_steps < 9)
-}
-
-// A step is a set of nodes here too. The empty set is the first, and each single node is another.
-test "a search for cells takes exactly the steps that it's allowed" {
-  host = flat_host(List.filled(8, Node { free_cores: 4, free_memory: 4 }))
-  guest = Guest { cpus: 1, memory: 1 }
-  max_steps = each(0..=10)
-  options = Options { count: 99, max_steps, cells: :fewest }
+  options = Options { count: 99, max_steps, cells }
   ranking = each(host.place(guest, options), host.place_overcommitted(guest, 1, options))
   expect ranking.placements.size == (max_steps - 1).clamp(1, 8)
   expect ranking.is_cut_short == (max_steps < 9)
@@ -72,14 +58,10 @@ test "a search for cells takes exactly the steps that it's allowed" {
 
 // Its nodes are idle, and are numbered round and round a ring of sockets.
 fn ring_host(size: Size, sockets: Size) -> Host {
-  distances = List.filled_by(size, from => {
-    List<Distance>.filled_by(size, to => {
-      apart = (from - to).abs() % sockets
-      if from == to { 10 } else { 12 + 4 * min(apart, sockets - apart) }
-    })
+  host_of(List.filled(size, Node { free_cores: 16, free_memory: 64 }), (from, to) => {
+    apart = (from - to).abs() % sockets
+    if from == to { 10 } else { 12 + 4 * min(apart, sockets - apart) }
   })
-
-  Host.new(List.filled(size, Node { free_cores: 16, free_memory: 64 }), distances)
 }
 
 // The most promising branch passes over low nodes, and then can't do without their twins.
