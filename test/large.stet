@@ -7,27 +7,33 @@ data WrongRanking { host: Text }
 data WrongNodes {}
 data TooSlow { nodes: Size, cpus: Int, took: Duration }
 
+fn host_of(nodes: [Node], distance: fn(Int, Int) -> Distance) -> Host {
+  size = nodes.size
+  Host.new(nodes, List.filled_by(size, from => List.filled_by(size, to => distance(from, to))))
+}
+
+fn idle_nodes(size: Size) -> List<Node> {
+  List.filled(size, Node { free_cores: 8, free_memory: 32 })
+}
+
 // The nodes are busy to different degrees, and each has 16 cores and 64 units of memory free.
-fn busy_host(size: Size, distance: fn(Int, Int) -> Distance) -> Host {
+fn busy_nodes(size: Size) -> List<Node> {
   var rng = random.new(1)
-  nodes = List.filled_by(size, _ => {
+  List.filled_by(size, _ => {
     Node { free_cores: 16, free_memory: 64, load: Load { cpu: rng.float() } }
   })
-
-  Host.new(nodes, List.filled_by(size, from => List.filled_by(size, to => distance(from, to))))
 }
 
 fn by_socket(from: Int, to: Int) -> Distance {
   if from == to { 10 } else if from / 4 == to / 4 { 12 } else { 32 }
 }
 
-fn scrambled(from: Int, to: Int) -> Distance {
-  if from == to { 10 } else { 11 + (from * 7919 + to * to * 104_729 + from * to) % 41 }
+fn by_board(from: Int, to: Int) -> Distance {
+  if from / 16 == to / 16 { min(by_socket(from, to), 21) } else { 32 }
 }
 
-fn idle_host(size: Size, distance: fn(Int, Int) -> Distance) -> Host {
-  nodes = List.filled(size, Node { free_cores: 8, free_memory: 32 })
-  Host.new(nodes, List.filled_by(size, from => List.filled_by(size, to => distance(from, to))))
+fn scrambled(from: Int, to: Int) -> Distance {
+  if from == to { 10 } else { 11 + (from * 7919 + to * to * 104_729 + from * to) % 41 }
 }
 
 fn place_within(limit: Duration, host: Host, guest: Guest, options: Options) -> Ranking {
@@ -41,8 +47,47 @@ fn place_within(limit: Duration, host: Host, guest: Guest, options: Options) -> 
   ranking
 }
 
+// Linux allows at most 1,024 nodes.
+fn check_most_nodes() {
+  host = host_of(busy_nodes(1_024), by_socket)
+  least_busy = host.nodes.find_min_by(node => node.load.cpu) else panic("there are nodes")
+  ranking = host.place(Guest { cpus: 8, memory: 32 })
+  if ranking.placements[0].cpu_nodes != [least_busy] or ranking.rejections.size != 1_021 {
+    fail WrongRanking { host: "1,024 nodes" }
+  }
+}
+
+// The guest fills two sockets exactly.
+fn check_wide_guest() {
+  ranking = host_of(busy_nodes(32), by_socket).place(Guest { cpus: 128, memory: 512 })
+  if ranking.is_cut_short or ranking.placements[0].score.distance != 21.75 {
+    fail WrongRanking { host: "32 nodes in sockets" }
+  }
+}
+
+fn check_search_cut_short() {
+  host = host_of(busy_nodes(64), scrambled)
+  ranking = host.place(Guest { cpus: 500, memory: 2_000 }, Options { max_steps: 1_000 })
+  if not ranking.is_cut_short or ranking.placements.size != 3 {
+    fail WrongRanking { host: "64 scrambled nodes" }
+  }
+}
+
+// Each node is farthest from itself, so the bound skips almost nothing, and no two nodes are twins.
+fn check_cells_on_16_nodes() {
+  host =
+    host_of(idle_nodes(16), (from, to) => if from == to { 65_535 } else { scrambled(from, to) })
+  for count in 1..=16 {
+    guest = Guest { cpus: 8 * count, memory: 32 * count }
+    ranking = place_within(1s, host, guest, Options { cells: :exactly(count) })
+    if ranking.is_cut_short or ranking.placements[0].cpu_nodes.size != count {
+      fail WrongRanking { host: "16 nodes, in {count} cells" }
+    }
+  }
+}
+
 fn check_cells_on_64_nodes() {
-  host = idle_host(64, (from, to) => min(by_socket(from, to), 21))
+  host = host_of(idle_nodes(64), (from, to) => min(by_socket(from, to), 21))
   four = place_within(10s, host, Guest { cpus: 32, memory: 128 }, Options { cells: :exactly(4) })
   if four.placements.map(it => it.cpu_nodes) != [[0, 1, 2, 3], [4, 5, 6, 7], [8, 9, 10, 11]]
       or four.placements.any(it => it.score.total != 11.5) {
@@ -57,17 +102,13 @@ fn check_cells_on_64_nodes() {
   }
 }
 
-fn by_board(from: Int, to: Int) -> Distance {
-  if from / 16 == to / 16 { min(by_socket(from, to), 21) } else { 32 }
-}
-
 // Every node can hold a cell without the allowance, and their loads make for many near ties.
 fn check_needless_allowance() {
   nodes = List.filled_by(64, number => {
     Node { free_cores: 16, free_memory: 64, load: Load { cpu: F64(37 * number % 64) / 2_000.0 } }
   })
 
-  host = Host.new(nodes, idle_host(64, by_board).distances)
+  host = host_of(nodes, by_board)
   guest = Guest { cpus: 128, memory: 512 }
   options = Options { cells: :exactly(16) }
   var start = Clock.monotonic()
@@ -94,22 +135,10 @@ fn check_needless_allowance() {
   }
 }
 
-// Each node is farthest from itself, so the bound skips almost nothing, and no two nodes are twins.
-fn check_cells_on_16_nodes() {
-  host = idle_host(16, (from, to) => if from == to { 65_535 } else { scrambled(from, to) })
-  for count in 1..=16 {
-    guest = Guest { cpus: 8 * count, memory: 32 * count }
-    ranking = place_within(1s, host, guest, Options { cells: :exactly(count) })
-    if ranking.is_cut_short or ranking.placements[0].cpu_nodes.size != count {
-      fail WrongRanking { host: "16 nodes, in {count} cells" }
-    }
-  }
-}
-
 // The guest has as many CPUs and as much memory as a layout can hold, spread over every node.
 fn check_largest_guest() {
   nodes = List.filled(1_024, Node { free_cores: 64, free_memory: 1 << 46 })
-  host = Host.new(nodes, idle_host(1_024, by_socket).distances)
+  host = host_of(nodes, by_socket)
   layout = Layout {
     cpus: List.filled_by(1_024, node => if node == 0 { 63 } else { 64 }),
     memory: List.filled(1_024, 1 << 46),
@@ -129,7 +158,7 @@ fn check_largest_shortfall() {
   most = 1 << 56
   var nodes = List.filled(1_024, Node { free_cores: 64, free_memory: -most })
   nodes[700].free_memory += 1
-  host = Host.new(nodes, idle_host(1_024, by_socket).distances)
+  host = host_of(nodes, by_socket)
   ranking = host.place(Guest { cpus: 65_535, memory: most })
   if ranking.rejections[0].reason != :host_too_small(Shortfall { cores: 0, memory: 2 * most - 1 }) {
     fail WrongRanking { host: "1,024 overcommitted nodes" }
@@ -137,26 +166,9 @@ fn check_largest_shortfall() {
 }
 
 fn main() {
-  // Linux allows at most 1,024 nodes.
-  largest = busy_host(1_024, by_socket)
-  least_busy = largest.nodes.find_min_by(node => node.load.cpu) else panic("there are nodes")
-  small = largest.place(Guest { cpus: 8, memory: 32 })
-  if small.placements[0].cpu_nodes != [least_busy] or small.rejections.size != 1_021 {
-    fail WrongRanking { host: "1,024 nodes" }
-  }
-
-  // The guest fills two sockets exactly.
-  wide = busy_host(32, by_socket).place(Guest { cpus: 128, memory: 512 })
-  if wide.is_cut_short or wide.placements[0].score.distance != 21.75 {
-    fail WrongRanking { host: "32 nodes in sockets" }
-  }
-
-  options = Options { max_steps: 1_000 }
-  quick = busy_host(64, scrambled).place(Guest { cpus: 500, memory: 2_000 }, options)
-  if not quick.is_cut_short or quick.placements.size != 3 {
-    fail WrongRanking { host: "64 scrambled nodes" }
-  }
-
+  check_most_nodes()
+  check_wide_guest()
+  check_search_cut_short()
   check_cells_on_16_nodes()
   check_cells_on_64_nodes()
   check_needless_allowance()
