@@ -69,6 +69,22 @@ test "the marked call adds its allowance to what a cell may take" {
   expect messages(too_little)[1] == "1: it's short of 1 unit of memory to hold a cell"
 }
 
+test "cells overcommit idle nodes sooner than use a busy one, but only in the marked call" {
+  host = sockets_of(1, [node(8, 32, cpu_load: 0.5), node(8, 12), node(8, 8), node(8, 32)])
+  guest = Guest { cpus: 8, memory: 32 }
+  marked = host.place_overcommitted(guest, 8, in_cells(2))
+  expect places(marked) == [([1, 2], 15.5), ([1, 3], 15.5), ([2, 3], 15.5)]
+  expect marked.placements.map(it => it.overcommit) == [[0, 4, 8, 0], [0, 4, 0, 0], [0, 0, 8, 0]]
+  expect messages(marked) == ["0: it could hold a cell, but other placements rank higher"]
+
+  plain = host.place(guest, in_cells(2))
+  expect places(plain) == [([0, 3], 18.052083)]
+  expect messages(plain) == [
+    "1: it's short of 4 units of memory to hold a cell",
+    "2: it's short of 8 units of memory to hold a cell",
+  ]
+}
+
 fn even_host() -> Host { sockets_of(2, List.filled(4, node(6, 32))) }
 
 test "the fewest cells that fit divide both the CPUs and the memory" {

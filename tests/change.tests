@@ -31,6 +31,13 @@ test "stopping a guest gives its share back" {
   expect started.nodes == [node(4, 16, cpu_load: 0.5), node(8, 32)]
 }
 
+test "a stop takes off only the load that I give, and doesn't check that the guest is running" {
+  layout = Layout { cpus: [4], memory: [16] }
+  stopped = sockets_of(1, [node(8, 32)]).start(layout, eighth).stop(layout)
+  expect stopped.nodes == [node(8, 32, cpu_load: 0.5)]
+  expect stopped.stop(layout).nodes == [node(12, 48, cpu_load: 0.5)]
+}
+
 test "the weights carry over" {
   host = pair(node(8, 32), node(8, 32), weights: Load { cpu: 2.0 })
   started = host.start(host.place(small).placements[0].layout, eighth)
@@ -192,6 +199,18 @@ test "the error names the lowest node that's outside the limits, whichever limit
   expect pair(node(8, 0), node(8, 32)).start(layout) fails NodeError.bad_cores(1)
 }
 
+test "a node is blamed for its cores, then its memory, then its load, and then for overcommitting" {
+  heavy = Load {} + 2000
+  (nine, eight) = (Layout { cpus: [9], memory: [1] }, Layout { cpus: [8], memory: [1] })
+  at_limit = sockets_of(1, [node(8, -most_memory)])
+  expect at_limit.start(nine, heavy) fails NodeError.bad_cores(0)
+  expect at_limit.start(eight, heavy) fails NodeError.bad_memory(0)
+
+  none_free = sockets_of(1, [node(8, 0)])
+  expect none_free.start(eight, heavy) fails NodeError.bad_load(0)
+  expect none_free.start(eight) fails NodeError.overcommitted(0)
+}
+
 fn loads(host: Host) -> List<(F64, F64, F64)> {
   host.nodes.map(it => (it.load.cpu, it.load.memory, it.load.bandwidth))
 }
@@ -225,6 +244,15 @@ test "memory and bandwidth loads are shared out as the memory is" {
 
   expect loads(idle_pair().start(Layout { cpus: [6, 2], memory: [24, 8] }, load))
     == [(0.75, 0.75, 0.75), (0.25, 0.25, 0.25)]
+}
+
+test "memory that isn't worth a whole number of CPUs still gets its share of the load" {
+  host = sockets_of(1, List.filled(3, node(8, 32)))
+  layout = Layout { cpus: [3, 0, 0], memory: [4, 4, 8] }
+  load = Load {} + 0.25
+  started = host.start(layout, load)
+  expect loads(started) == [(0.75, 0.1875, 0.1875), (0.0, 0.1875, 0.1875), (0.0, 0.375, 0.375)]
+  expect started.stop(layout, load).nodes == host.nodes
 }
 
 test "a bad CPU load is blamed on a node that runs the guest's CPUs" {

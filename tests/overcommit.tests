@@ -1,5 +1,5 @@
 import numa { Guest, Layout }
-import ./samples { node, row_of, sockets_of }
+import ./samples { node, places, row_of, small, sockets_of }
 
 test "only the marked call places a guest whose memory isn't free" {
   host = row_of([node(4, 8)])
@@ -44,6 +44,17 @@ test "the marked call overcommits a guest that fits, if that scores better by ho
   marked = host.place_overcommitted(guest, allowance: 32).placements[0]
   expect marked.layout == Layout { cpus: [8, 8], memory: [64, 0] } and marked.score.total == 15.505
   expect marked.overcommit == [32, 0]
+}
+
+test "the marked call overcommits a lower node to win a tie" {
+  host = sockets_of(1, [node(8, 0), node(8, 32)])
+  marked = host.place_overcommitted(small, allowance: 16)
+  expect places(marked) == [([0], 10), ([1], 10)]
+  expect marked.placements.map(it => it.overcommit) == [[16, 0], [0, 0]]
+
+  plain = host.place(small)
+  expect places(plain) == [([1], 10), ([0], 21)]
+  expect plain.placements[1].layout == Layout { cpus: [4, 0], memory: [0, 16] }
 }
 
 test "the largest allowance doesn't overflow" {

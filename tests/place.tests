@@ -1,5 +1,5 @@
 import numa { Guest, Host, Layout, Load, Node, Options }
-import ./samples { node, places, row_of }
+import ./samples { messages, node, places, row_of, small }
 
 test "a guest that fits on one node goes to the least busy" {
   host =
@@ -25,6 +25,14 @@ test "distance is weighed against load" {
 test "memory spills to the nearest node, and then to the least busy" {
   host = row_of([node(0, 4, cpu_load: 0.9), node(2, 4), node(0, 4, cpu_load: 0.8), node(0, 9)])
   expect host.place(Guest { cpus: 2, memory: 10 }).placements[0].layout.memory == [2, 4, 4, 0]
+}
+
+test "memory goes to the node that's nearest from the CPUs, however far the way back is" {
+  nodes = [node(8, 0), node(0, 32), node(0, 32)]
+  ranking = Host.new(nodes, [[10, 30, 15], [11, 10, 21], [40, 21, 10]]).place(small)
+  expect places(ranking) == [([0], 15)]
+  expect ranking.placements[0].layout == Layout { cpus: [4, 0, 0], memory: [0, 0, 16] }
+  expect messages(ranking) == ["1: it's short of 4 cores to hold the guest alone"]
 }
 
 test "a guest that's too large for a node spans the nearest ones" {

@@ -1,4 +1,4 @@
-import numa { Guest, Options, Reason, Shortfall }
+import numa { Guest, Layout, Options, Reason, Shortfall }
 import ./samples { messages, node, places, reasons, row_of, small, sockets_of }
 
 test "each unused node says why" {
@@ -59,6 +59,30 @@ test "an overcommitted node says what it would take to hold the guest or a cell"
 test "an overcommitted node with no cores is full" {
   host = sockets_of(1, [node(0, -24), node(8, 32)])
   expect reasons(host.place(small, Options { cells: each(none, :exactly(2)) }))[0] == :full
+}
+
+test "a node with no cores is only full until the allowance gives it room" {
+  host = sockets_of(1, [node(8, 32), node(0, -8)])
+  lacking = Shortfall { cores: 4, memory: 15 }
+  (allowance, options, reason) = each(
+    (8, Options {}, Reason.full),
+    (9, Options {}, Reason.too_small(lacking)),
+    (8, Options { cells: :exactly(1) }, Reason.full),
+    (9, Options { cells: :exactly(1) }, Reason.too_small_for_cell(lacking)),
+  )
+
+  ranking = host.place_overcommitted(small, allowance, options)
+  expect ranking.placements.map(it => it.layout) == [Layout { cpus: [4, 0], memory: [16, 0] }]
+  expect ranking.rejections.map(it => (it.node, it.reason)) == [(1, reason)]
+}
+
+test "stopping a guest as large as the shortfall makes room, and a smaller one doesn't" {
+  host = sockets_of(1, [node(4, -24)])
+  expect reasons(host.place(small)) == [host_lacks(40)]
+  expect reasons(host.stop(Layout { cpus: [4], memory: [39] }).place(small)) == [host_lacks(1)]
+
+  ranking = host.stop(Layout { cpus: [4], memory: [40] }).place(small)
+  expect places(ranking) == [([0], 10)] and ranking.placements[0].overcommit == [0]
 }
 
 test "the whole host's shortfall is freed where that takes the least" {
