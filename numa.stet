@@ -31,7 +31,7 @@ part proofs/shortfall
 claim never uses Host.place_on except [Host.place, Host.place_overcommitted]
 claim never uses Host.place_cells_on except [Host.place, Host.place_overcommitted]
 claim never uses Host.buy_memory except [Host.place, Host.place_overcommitted]
-claim never uses Host.after except [Host.start, Host.start_overcommitted, Host.stop]
+claim never uses Host.start_or_stop except [Host.start, Host.start_overcommitted, Host.stop]
 
 pub type Positive = Int where it >= 1
 
@@ -219,7 +219,7 @@ pub fn Host.stop(self, layout: Layout, load_per_cpu: Load = Load {}) -> Host
   claim never panics
   claim terminates
 
-  @after(:stop, layout, load_per_cpu)
+  @start_or_stop(:stop, layout, load_per_cpu)
 }
 
 // A guest, how far below zero it may take a node's free memory, and its cells if it has any.
@@ -247,7 +247,7 @@ fn Host.rank(self, request: Request, options: Options) -> Ranking {
   if shortfall(@nodes, request) is some(lacking) {
     prove every layout: Layout { not @fits(request.guest, request.allowance, layout) }
 
-    return @too_small(lacking)
+    return @reject_whole_host(lacking)
   }
 
   (placements, is_cut_short) = @search(request, options)

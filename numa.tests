@@ -1,4 +1,4 @@
-test "a load's cost is the weighted sum of its quantities" {
+test "a load's cost is the weighted sum of its parts" {
   load = Load { cpu: 0.5, memory: 0.25, bandwidth: 0.1 }
   expect load.cost(default_weights) == 6_600_000
   expect load.cost(Load { bandwidth: 1.0 }) == 100_000

@@ -28,7 +28,7 @@ proof fn holders_have_room(nodes: [Node], cell: Guest, allowance: Int) {
 proof fn cells_that_fit_have_room(host: Host, guest: Guest, allowance: Int, count: Int) {
   claim if host.fits_in_cells(guest, allowance, count) { has_room(host.nodes, guest, allowance) }
 
-  if guest.is_divided_by(count) { holders_have_room(host.nodes, guest.share(count), allowance) }
+  if guest.is_divided_by(count) { holders_have_room(host.nodes, guest.cell(count), allowance) }
 }
 
 proof fn trimming_keeps_room(
@@ -39,7 +39,7 @@ proof fn trimming_keeps_room(
   count: Int,
 ) {
   require host.fits_in_cells(guest, allowance, count)
-  require trimmed.is_trimmed_from(host, guest.share(count), allowance)
+  require trimmed.is_trimmed_from(host, guest.cell(count), allowance)
   claim has_room(trimmed.nodes, guest, 0)
 
   cells_that_fit_have_room(trimmed, guest, 0, count)

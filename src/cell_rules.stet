@@ -6,8 +6,8 @@ pub spec fn Guest.is_divided_by(self, count: Int) -> Bool {
   count >= 1 and @cpus % count == 0 and @memory % count == 0
 }
 
-// One of `count` equal shares.
-pub spec fn Guest.share(self, count: Int) -> Guest {
+// The size of each cell, if the guest is in `count` of them.
+pub spec fn Guest.cell(self, count: Int) -> Guest {
   opaque
 
   require @is_divided_by(count)
@@ -26,7 +26,7 @@ spec fn holder_count(nodes: [Node], cell: Guest, allowance: Int) -> Int {
 
 // The number divides the guest, and that many nodes can each hold a cell.
 pub spec fn Host.fits_in_cells(self, guest: Guest, allowance: Int, count: Int) -> Bool {
-  guest.is_divided_by(count) and holder_count(@nodes, guest.share(count), allowance) >= count
+  guest.is_divided_by(count) and holder_count(@nodes, guest.cell(count), allowance) >= count
 }
 
 // `count` is the number of cells that `cells` asks for.
@@ -58,7 +58,7 @@ pub spec fn Host.is_ranking_in_cells(
   opaque
 
   if not guest.is_divided_by(count) { return false }
-  cell = guest.share(count)
+  cell = guest.cell(count)
   placements = ranking.placements
   placements.is_empty() == not @fits_in_cells(guest, allowance, count)
     and (every placement in placements {
@@ -84,7 +84,7 @@ spec fn Host.is_true_in_cells(
   require guest.is_divided_by(count)
 
   node = @nodes.get(number) else return false
-  cell = guest.share(count)
+  cell = guest.cell(count)
   holders = holder_count(@nodes, cell, allowance)
   if not has_room(@nodes, guest, allowance) {
     reason is :host_too_small(lacking) and is_shortfall(@nodes, guest, allowance, lacking)
@@ -120,7 +120,7 @@ spec fn Host.is_outranked(
 }
 
 spec fn Split.is_of(self, guest: Guest) -> Bool {
-  guest.is_divided_by(@count) and @cell == guest.share(@count)
+  guest.is_divided_by(@count) and @cell == guest.cell(@count)
 }
 
 // If the request has cells, each node offers exactly one cell's cores and memory, or nothing. The

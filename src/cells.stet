@@ -90,7 +90,7 @@ fn Host.rank_in_cells(
     too_few_nodes_leave_nothing_out(self, guest, allowance, split, options.count)
   }
 
-  if shortfall(@nodes, request) is some(lacking) { return @too_small(lacking) }
+  if shortfall(@nodes, request) is some(lacking) { return @reject_whole_host(lacking) }
 
   missing = @missing_nodes(split, allowance)
   var placements = List<Placement>(), is_cut_short = false

@@ -16,7 +16,7 @@ NodeError is Shown {
     match self {
       :bad_cores(node) => "node {node}'s free cores must stay from 0 to {max_cores}"
       :bad_memory(node) => "node {node}'s free memory must stay from -{max_memory} to {max_memory}"
-      :bad_load(node) => "each part of node {node}'s load must stay from 0 to {max_quantity}"
+      :bad_load(node) => "each part of node {node}'s load must stay from 0 to {max_load_part}"
       :overcommitted(node) => "node {node}'s memory would be overcommitted by more than is allowed"
     }
   }
@@ -26,7 +26,7 @@ type Change = start | stop
 
 fn Host.start_within(self, layout: Layout, allowance: Memory, load_per_cpu: Load) -> Host
     fails LayoutError | NodeError {
-  host = @after(:start, layout, load_per_cpu)
+  host = @start_or_stop(:start, layout, load_per_cpu)
   for number, node in host.nodes {
     if layout.memory[number] > 0 and node.free_memory < -allowance {
       fail NodeError.overcommitted(number)
@@ -37,7 +37,7 @@ fn Host.start_within(self, layout: Layout, allowance: Memory, load_per_cpu: Load
 }
 
 // This only keeps to the limits on describing a host, so it may overcommit a node.
-fn Host.after(self, change: Change, layout: Layout, load_per_cpu: Load) -> Host
+fn Host.start_or_stop(self, change: Change, layout: Layout, load_per_cpu: Load) -> Host
     fails LayoutError | NodeError {
   claim succeeds == @can_take(change, layout, load_per_cpu)
   claim if succeeds { @becomes(result, change, layout, load_per_cpu) }
@@ -63,8 +63,8 @@ fn Host.after(self, change: Change, layout: Layout, load_per_cpu: Load) -> Host
     free_memory =
       FreeMemory.of(node.free_memory + sign * memory) else fail NodeError.bad_memory(number)
 
-    load = node.load.after(change, guest, cpus, memory, load_per_cpu)
-    if not load.without_rounding_error().is_in_range() { fail NodeError.bad_load(number) }
+    load = node.load.add_or_remove_share(change, guest, cpus, memory, load_per_cpu)
+    if not load.is_acceptable() { fail NodeError.bad_load(number) }
     nodes.push(Node { free_cores, free_memory, load })
   }
 
@@ -72,7 +72,7 @@ fn Host.after(self, change: Change, layout: Layout, load_per_cpu: Load) -> Host
 }
 
 // The load of a node that gets or gives back this many of the guest's CPUs and this much memory.
-fn Load.after(
+fn Load.add_or_remove_share(
   self,
   change: Change,
   guest: Guest,
@@ -85,31 +85,31 @@ fn Load.after(
   var load = self
   if cpus > 0 { load.cpu = change.apply(@cpu, load_per_cpu.cpu * F64(cpus)) }
   if memory > 0 {
-    load.memory = change.apply(@memory, guest.share_by_memory(load_per_cpu.memory, memory))
-    load.bandwidth = change.apply(@bandwidth, guest.share_by_memory(load_per_cpu.bandwidth, memory))
+    load.memory = change.apply(@memory, guest.load_of_memory(load_per_cpu.memory, memory))
+    load.bandwidth = change.apply(@bandwidth, guest.load_of_memory(load_per_cpu.bandwidth, memory))
   }
 
   load
 }
 
 // How much of the load of all the guest's CPUs goes with this much of its memory.
-fn Guest.share_by_memory(self, per_cpu: F64, memory: Memory) -> F64 {
+fn Guest.load_of_memory(self, per_cpu: F64, memory: Memory) -> F64 {
   // A whole number of CPUs' worth is rounded just as the load of that many CPUs is.
   pairs = i128(@cpus) * memory
   if pairs % @memory == 0 { return per_cpu * F64(pairs / @memory) }
   per_cpu * F64(@cpus) * F64(memory) / F64(@memory)
 }
 
-fn Change.apply(self, quantity: F64, share: F64) -> F64 {
+fn Change.apply(self, part: F64, share: F64) -> F64 {
   match self {
-    :start => add_reversibly(quantity, share)
-    :stop => quantity - share
+    :start => add_reversibly(part, share)
+    :stop => part - share
   }
 }
 
-// Adds a guest's share to one quantity of a load. A quantity that's at its lower limit could be
-// rounded below it on the way back, so that the guest couldn't be stopped. That sum is rounded up.
-fn add_reversibly(quantity: F64, share: F64) -> F64 {
-  sum = quantity + share
+// Adds a guest's share to one part of a load. A part that's at its lower limit could be rounded
+// below it on the way back, so that the guest couldn't be stopped. That sum is rounded up.
+fn add_reversibly(part: F64, share: F64) -> F64 {
+  sum = part + share
   if sum - share < -max_rounding_error { sum.nextafter(F64.infinity()) } else { sum }
 }

@@ -38,13 +38,13 @@ HostError is Shown {
     match self {
       :no_nodes => "a host needs at least one node"
       :distances_not_square => "the distances need one row and one column for each node"
-      :bad_load(node) => "each part of node {node}'s load must be from 0 to {max_quantity}"
-      :bad_weights => "each weight must be from 0 to {max_quantity}"
+      :bad_load(node) => "each part of node {node}'s load must be from 0 to {max_load_part}"
+      :bad_weights => "each weight must be from 0 to {max_load_part}"
     }
   }
 }
 
-// The weights say what each quantity of a load costs when it's saturated, in units of distance.
+// The weights say what each part of a load costs when it's saturated, in units of distance.
 // A part of a node's load that's below zero by no more than 0.000001 counts as zero.
 pub fn Host.new(nodes: [Node], distances: [List<Distance>], weights: Load = default_weights) -> Host
     fails HostError {
@@ -62,13 +62,12 @@ pub fn Host.new(nodes: [Node], distances: [List<Distance>], weights: Load = defa
     fail :distances_not_square
   }
 
-  if not weights.is_in_range() { fail :bad_weights }
+  if not weights.is_from_zero_to_max() { fail :bad_weights }
 
   var load_costs = List<LoadCost>()
   for number, node in nodes {
-    load = node.load.without_rounding_error()
-    if not load.is_in_range() { fail :bad_load(number) }
-    load_costs.push(load.cost(weights))
+    if not node.load.is_acceptable() { fail :bad_load(number) }
+    load_costs.push(node.load.without_rounding_error().cost(weights))
   }
 
   Host { nodes, distances, weights, load_costs }

@@ -90,7 +90,7 @@ fn shortfall(nodes: [Node], request: Request) -> Shortfall? {
 }
 
 // The answer for a guest that all of the nodes together can't hold.
-fn Host.too_small(self, lacking: Shortfall) -> Ranking {
+fn Host.reject_whole_host(self, lacking: Shortfall) -> Ranking {
   reason = Reason.host_too_small(lacking)
   rejections = List.filled_by(@nodes.size, node => Rejection { node, reason })
   Ranking { placements: [], rejections, is_cut_short: false }

@@ -81,8 +81,8 @@ pub spec fn Host.is_weighed_by(self, weights: Load) -> Bool {
   every number, node in @nodes {
     load = zeroed(node.load)
     is_busyness_of(load, weights, @load_costs[number])
-      and load.is_in_range()
-      and weights.is_in_range()
+      and load.is_from_zero_to_max()
+      and weights.is_from_zero_to_max()
       and @load_costs[number] == load.cost(weights)
   }
 }
@@ -212,7 +212,7 @@ pub spec fn Host.is_candidate(
   cell: Guest?,
 ) -> Bool {
   @fits(guest, allowance, layout) and match cell {
-    some(share) => layout.is_made_of(share)
+    some(size) => layout.is_made_of(size)
     none => any node in 0..@nodes.size { @fills_all_but(layout, node) }
   }
 }
