@@ -21,6 +21,18 @@ spec fn Host.are_sources_for(self, to: Int, sources: [Source]) -> Bool {
     and sources.sorted((a, b) => a.price < b.price)
 }
 
+spec fn Host.are_sources(self, sources: [List<Source>]) -> Bool {
+  sources.size == @nodes.size and every to, row in sources { @are_sources_for(to, row) }
+}
+
+spec fn Host.is_bound_for(self, request: Request, branch: Branch, bound: Points) -> Bool {
+  opaque
+
+  every layout: Layout {
+    if @is_in_branch(request, branch, layout) { bound.units <= @total_of(request.guest, layout) }
+  }
+}
+
 // The cores that are left on each node, once each of `cpu_nodes` has `least` CPUs.
 spec fn Host.is_spare(self, cpu_nodes: [Size], least: Int, next_node: Int, spare: [Cores]) -> Bool {
   spare.size == @nodes.size and every number, node in @nodes {

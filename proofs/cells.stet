@@ -16,6 +16,18 @@ spec fn Host.is_trimmed_from(self, host: Host, cell: Guest, allowance: Int) -> B
     }
 }
 
+// If the request has cells, each node offers exactly one cell's cores and memory, or nothing. The
+// bound counts on all that's offered, so any more would keep the search from skipping branches.
+spec fn Host.is_trimmed_for(self, request: Request) -> Bool {
+  if request.split is some(split) {
+    split.is_of(request.guest) and every node in @nodes {
+      room = room_of(node, request.allowance)
+      (node.free_cores == 0 and room == 0)
+        or (node.free_cores == split.cell.cpus and room == split.cell.memory)
+    }
+  }
+}
+
 proof fn holders_have_room(nodes: [Node], cell: Guest, allowance: Int) {
   spec holders = holder_count(nodes, cell, allowance)
 

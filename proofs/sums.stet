@@ -26,3 +26,9 @@ proof fn sum_below(values: [Int], limit: Int, end: Int) {
 
   if end > 0 { sum_below(values, limit, end - 1) }
 }
+
+proof fn sums_differ_at_two(xs: [Int], ys: [Int], a: Int, b: Int) {
+  require xs.size == ys.size and 0 <= a < xs.size and 0 <= b < xs.size and a != b
+  require every at, x in xs { at == a or at == b or ys[at] == x }
+  claim xs.sum() - xs[a] - xs[b] == ys.sum() - ys[a] - ys[b]
+}

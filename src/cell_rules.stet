@@ -122,15 +122,3 @@ spec fn Host.is_outranked(
 spec fn Split.is_of(self, guest: Guest) -> Bool {
   guest.is_divided_by(@count) and @cell == guest.cell(@count)
 }
-
-// If the request has cells, each node offers exactly one cell's cores and memory, or nothing. The
-// bound counts on all that's offered, so any more would keep the search from skipping branches.
-spec fn Host.is_trimmed_for(self, request: Request) -> Bool {
-  if request.split is some(split) {
-    split.is_of(request.guest) and every node in @nodes {
-      room = room_of(node, request.allowance)
-      (node.free_cores == 0 and room == 0)
-        or (node.free_cores == split.cell.cpus and room == split.cell.memory)
-    }
-  }
-}

@@ -35,12 +35,6 @@ pub proof fn closer_memory_never_scores_worse(
   prove nodes.sum(at => host.total_cost(after, at)) <= nodes.sum(at => host.total_cost(before, at))
 }
 
-proof fn sums_differ_at_two(xs: [Int], ys: [Int], a: Int, b: Int) {
-  require xs.size == ys.size and 0 <= a < xs.size and 0 <= b < xs.size and a != b
-  require every at, x in xs { at == a or at == b or ys[at] == x }
-  claim xs.sum() - xs[a] - xs[b] == ys.sum() - ys[a] - ys[b]
-}
-
 // Loads that are barely below zero are accepted, and every layout scores exactly as it would with
 // zeros in their place.
 pub proof fn barely_negative_loads_score_as_zeros(
@@ -449,74 +443,8 @@ spec fn Host.is_candidate_for(self, request: Request, layout: Layout) -> Bool {
 
 spec fn Request.cell(self) -> Guest? { @split?.cell }
 
-spec fn Host.is_memory_for(self, request: Request, memory: [Memory]) -> Bool {
-  memory.size == @nodes.size
-    and memory.sum() == request.guest.memory
-    and every node, share in memory { share <= room_of(@nodes[node], request.allowance) }
-}
-
 // The nodes are in rising order, and each has a free core.
 spec fn Host.is_node_set(self, cpu_nodes: [Size]) -> Bool {
   (every node in cpu_nodes { node < @nodes.size and @nodes[node].free_cores > 0 })
     and cpu_nodes.strictly_sorted((a, b) => a < b)
-}
-
-spec fn Host.is_branch(self, guest: Guest, branch: Branch) -> Bool {
-  @is_node_set(branch.cpu_nodes)
-    and branch.cores == branch.cpu_nodes.sum(node => @cores_of(node))
-    and (every node in branch.cpu_nodes { @nodes[node].free_cores <= branch.largest })
-    and (branch.largest > 0 or branch.cpu_nodes.size == 0)
-    and (branch.largest == 0 or any node in branch.cpu_nodes { @cores_of(node) == branch.largest })
-    and 0 <= branch.cores - branch.largest < guest.cpus
-    and branch.cpu_nodes.size <= branch.cores - branch.largest + 1
-}
-
-// With all the higher nodes, the branch has cores enough.
-spec fn Host.has_a_placement(self, guest: Guest, branch: Branch) -> Bool {
-  0 <= branch.next_node() <= @nodes.size
-    and guest.cpus <= branch.cores + @nodes[branch.next_node()..].sum(it => it.free_cores)
-}
-
-spec fn Host.cores_of(self, node: Int) -> Int { @nodes.get(node)?.free_cores else 0 }
-
-// The layout is a candidate, and its lowest nodes are the branch's.
-spec fn Host.is_in_branch(self, request: Request, branch: Branch, layout: Layout) -> Bool {
-  @is_candidate_for(request, layout) and branch.cpu_nodes.is_prefix_of(layout.cpu_nodes())
-}
-
-spec fn Host.is_bound_for(self, request: Request, branch: Branch, bound: Points) -> Bool {
-  opaque
-
-  every layout: Layout {
-    if @is_in_branch(request, branch, layout) { bound.units <= @total_of(request.guest, layout) }
-  }
-}
-
-spec fn Host.are_sources(self, sources: [List<Source>]) -> Bool {
-  sources.size == @nodes.size and every to, row in sources { @are_sources_for(to, row) }
-}
-
-spec fn Branch.extends(self, parent: Branch) -> Bool {
-  @cpu_nodes.size == parent.cpu_nodes.size + 1 and parent.cpu_nodes.is_prefix_of(@cpu_nodes)
-}
-
-// How many sets of nodes a branch stands for.
-spec fn Host.set_count(self, branch: Branch) -> Int {
-  claim result >= 1
-
-  1 << max(@nodes.size - branch.next_node(), 0)
-}
-
-// Whether this set of nodes is in any of the leads' branches.
-spec fn leads_to(leads: [Lead], cpu_nodes: [Size]) -> Bool {
-  any lead in leads { lead.branch.cpu_nodes.is_prefix_of(cpu_nodes) }
-}
-
-// No set of nodes is in two of the leads' branches.
-spec fn are_disjoint(leads: [Lead]) -> Bool {
-  every i, a in leads {
-    every j, b in leads {
-      i == j or not a.branch.cpu_nodes.is_prefix_of(b.branch.cpu_nodes)
-    }
-  }
 }

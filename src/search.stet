@@ -129,10 +129,6 @@ fn Host.leads(
       every later in at..branches.size { branches[later].next_node() < lead.branch.next_node() }
     }
 
-    invariant if @has_a_placement(request.guest, parent) {
-      every lead in leads { @has_a_placement(request.guest, lead.branch) }
-    }
-
     invariant if must_go_on and 0 < at == branches.size { leads.size > 0 }
     invariant leads.sum(lead => @set_count(lead.branch))
       <= branches[..at].sum(done => @set_count(done))
@@ -156,9 +152,6 @@ fn Host.leads(
     node = layout.cpu_nodes()[parent.cpu_nodes.size]
     if branches.first_where(branch => branch.next_node() == node + 1) is some(branch) {
       prove branch.cpu_nodes.is_prefix_of(layout.cpu_nodes())
-      if swaps_of_first(branch.cpu_nodes, lowest_twins, branch.cpu_nodes.size).size >= count {
-        branch_has_many_swaps(branch.cpu_nodes, layout.cpu_nodes(), lowest_twins, count)
-      }
     }
   }
 
