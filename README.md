@@ -283,8 +283,8 @@ program can keep them to one module with a line for each in its limits:
 
 ## What's proved
 
-The claims are at the top of each call. src/rules.stet, src/cell_rules.stet and
-src/change_rules.stet define their terms, and proofs/ has the longer arguments. They hold for every
+The claims are at the top of each call. The files in src/rules/ define their terms, one subject each,
+and proofs/ has the longer arguments. They hold for every
 host and guest, whatever its size. "Free" means what the host says is free, so a wrong description,
 or stopping a guest twice, can still get a real node more than it has.
 

@@ -14,9 +14,16 @@ part src/twins
 part src/cells
 part src/rejection
 part src/change
-part src/rules
-part src/cell_rules
-part src/change_rules
+
+// What the claims' terms mean. None of this is compiled, and nor are the proofs.
+part src/rules/host
+part src/rules/score
+part src/rules/placement
+part src/rules/ranking
+part src/rules/rejection
+part src/rules/cells
+part src/rules/change
+
 part proofs/sums
 part proofs/placement
 part proofs/bound

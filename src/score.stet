@@ -48,7 +48,7 @@ LayoutError is Shown {
 // Scores any layout, such as that of a guest that's already running. It places nothing, so it
 // doesn't look at what's free.
 pub fn Host.score(self, layout: Layout) -> Score fails LayoutError {
-  claim succeeds == (@is_shaped_for(layout) and layout.holds_a_guest())
+  claim succeeds == @can_score(layout)
   claim if succeeds { @is_score_of(layout, result) }
 
   @score_for(@guest_of(layout), layout)

@@ -1,5 +1,4 @@
 // The terms for the claims on starting and stopping a guest, and the rules that compare two calls.
-// None of this is compiled.
 
 part of numa
 
@@ -59,10 +58,6 @@ proof fn part_comes_back(part: F64, share: F64) {
   claim if -0.000_001 <= raised <= 1000.0 {
     -0.000_001 <= part_after(raised, :stop, share) <= 1000.0
   }
-}
-
-spec fn Host.can_score(self, layout: Layout) -> Bool {
-  @is_shaped_for(layout) and layout.holds_a_guest()
 }
 
 // The layout can be scored, and the change leaves every node within the limits on a host.

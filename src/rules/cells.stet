@@ -1,4 +1,4 @@
-// The terms that the claims about cells are written in. None of this is compiled.
+// The terms for the claims on cells.
 
 part of numa
 

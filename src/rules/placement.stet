@@ -1,0 +1,102 @@
+// The terms for the claims on one placement.
+
+part of numa
+
+spec fn Host.satisfies(self, request: Request, placement: Placement) -> Bool {
+  @is_placement_of(request.guest, placement) and @stays_within(placement.layout, request.allowance)
+}
+
+// The placement holds the whole guest, and what it says about itself is true.
+pub spec fn Host.is_placement_of(self, guest: Guest, placement: Placement) -> Bool {
+  layout = placement.layout
+  @is_shaped_for(layout)
+    and layout.holds(guest)
+    and @is_score_of(layout, placement.score)
+    and @is_node_set(placement.cpu_nodes)
+    and (every node, cpus in layout.cpus { (cpus > 0) == placement.cpu_nodes.has(node) })
+    and placement.overcommit.size == @nodes.size
+    and every node, excess in placement.overcommit {
+      excess == max(layout.memory[node] - max(@nodes[node].free_memory, 0), 0)
+    }
+}
+
+// The nodes are in rising order, and each has a free core.
+spec fn Host.is_node_set(self, cpu_nodes: [Size]) -> Bool {
+  (every node in cpu_nodes { node < @nodes.size and @nodes[node].free_cores > 0 })
+    and cpu_nodes.strictly_sorted((a, b) => a < b)
+}
+
+// No node is given more CPUs than it has free cores, and none that's given memory is left with
+// less than `-allowance` free.
+pub spec fn Host.stays_within(self, layout: Layout, allowance: Int) -> Bool {
+  @is_shaped_for(layout) and every number, node in @nodes {
+    layout.cpus[number] <= node.free_cores
+      and (layout.memory[number] == 0 or node.free_memory - layout.memory[number] >= -allowance)
+  }
+}
+
+pub spec fn Host.fits(self, guest: Guest, allowance: Int, layout: Layout) -> Bool {
+  @stays_within(layout, allowance) and layout.holds(guest)
+}
+
+// A layout that a ranking could offer. It's made of cells of this size if there's a `cell`, and
+// otherwise takes all the free cores of all but one of its nodes.
+pub spec fn Host.is_candidate(
+  self,
+  guest: Guest,
+  allowance: Int,
+  layout: Layout,
+  cell: Guest?,
+) -> Bool {
+  @fits(guest, allowance, layout) and match cell {
+    some(size) => layout.is_made_of(size)
+    none => any node in 0..@nodes.size { @fills_all_but(layout, node) }
+  }
+}
+
+spec fn Host.is_candidate_for(self, request: Request, layout: Layout) -> Bool {
+  @is_candidate(request.guest, request.allowance, layout, request.cell())
+}
+
+spec fn Request.cell(self) -> Guest? { @split?.cell }
+
+// Each node has one whole cell, or nothing.
+pub spec fn Layout.is_made_of(self, cell: Guest) -> Bool {
+  @cpus.size == @memory.size and every node, cpus in @cpus {
+    (cpus == cell.cpus and @memory[node] == cell.memory) or (cpus == 0 and @memory[node] == 0)
+  }
+}
+
+spec fn Host.fills_all_but(self, layout: Layout, partial: Int) -> Bool {
+  @is_shaped_for(layout) and every node, cpus in layout.cpus {
+    if node == partial { cpus > 0 } else { cpus == 0 or cpus == @nodes[node].free_cores }
+  }
+}
+
+// The nodes that have any CPUs, lowest first.
+pub spec fn Layout.cpu_nodes(self) -> [Size] {
+  opaque
+
+  claim result.strictly_sorted((a, b) => a < b)
+  claim every node in result { node < @cpus.size }
+  claim every node, cpus in @cpus { result.has(node) == (cpus > 0) }
+
+  range_list(0, @cpus.size).filter(node => @cpus[node] > 0).map(node => Size(node))
+}
+
+// The placement is a candidate, and no candidate on the same nodes scores less.
+pub spec fn Host.is_best_on_its_nodes(
+  self,
+  guest: Guest,
+  allowance: Int,
+  placement: Placement,
+  cell: Guest?,
+) -> Bool {
+  opaque
+
+  @is_candidate(guest, allowance, placement.layout, cell) and every rival: Layout {
+    if @is_candidate(guest, allowance, rival, cell) and rival.cpu_nodes() == placement.cpu_nodes {
+      placement.score.total.units <= @total_of(guest, rival)
+    }
+  }
+}
