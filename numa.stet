@@ -168,15 +168,9 @@ pub restricted fn Host.place_overcommitted(
 pub fn Host.start(self, layout: Layout, load_per_cpu: Load = Load {}) -> Host
     fails LayoutError | NodeError uses nothing {
   claim succeeds == (@can_take(:start, layout, load_per_cpu) and @stays_within(layout, 0))
-  claim if succeeds { @becomes(result, :start, layout, load_per_cpu) }
-  claim if succeeds { @keeps_other_loads(result, layout) }
-  claim if succeeds {
-    identical(result, Host.new(result.nodes, @distances, @weights))
-  }
-
-  claim if @score(layout) fails error { fails LayoutError(found) and found == error }
+  claim if succeeds { @is_changed_to(result, :start, layout, load_per_cpu) }
+  claim if fails LayoutError(error) { @is_layout_error(error, layout) }
   claim if fails NodeError(error) { @is_start_error(error, layout, 0, load_per_cpu) }
-  claim (fails LayoutError) == not @can_score(layout)
   claim never panics
   claim terminates
 
@@ -194,15 +188,9 @@ pub restricted fn Host.start_overcommitted(
   weakens "A node may be given more memory than it has free."
 
   claim succeeds == (@can_take(:start, layout, load_per_cpu) and @stays_within(layout, allowance))
-  claim if succeeds { @becomes(result, :start, layout, load_per_cpu) }
-  claim if succeeds { @keeps_other_loads(result, layout) }
-  claim if succeeds {
-    identical(result, Host.new(result.nodes, @distances, @weights))
-  }
-
-  claim if @score(layout) fails error { fails LayoutError(found) and found == error }
+  claim if succeeds { @is_changed_to(result, :start, layout, load_per_cpu) }
+  claim if fails LayoutError(error) { @is_layout_error(error, layout) }
   claim if fails NodeError(error) { @is_start_error(error, layout, allowance, load_per_cpu) }
-  claim (fails LayoutError) == not @can_score(layout)
   claim never panics
   claim terminates
 
@@ -214,15 +202,9 @@ pub restricted fn Host.start_overcommitted(
 pub fn Host.stop(self, layout: Layout, load_per_cpu: Load = Load {}) -> Host
     fails LayoutError | NodeError uses nothing {
   claim succeeds == @can_take(:stop, layout, load_per_cpu)
-  claim if succeeds { @becomes(result, :stop, layout, load_per_cpu) }
-  claim if succeeds { @keeps_other_loads(result, layout) }
-  claim if succeeds {
-    identical(result, Host.new(result.nodes, @distances, @weights))
-  }
-
-  claim if @score(layout) fails error { fails LayoutError(found) and found == error }
+  claim if succeeds { @is_changed_to(result, :stop, layout, load_per_cpu) }
+  claim if fails LayoutError(error) { @is_layout_error(error, layout) }
   claim if fails NodeError(error) { @is_limit_error(error, :stop, layout, load_per_cpu) }
-  claim (fails LayoutError) == not @can_score(layout)
   claim never panics
   claim terminates
 

@@ -40,14 +40,9 @@ fn Host.start_within(self, layout: Layout, allowance: Memory, load_per_cpu: Load
 fn Host.start_or_stop(self, change: Change, layout: Layout, load_per_cpu: Load) -> Host
     fails LayoutError | NodeError {
   claim succeeds == @can_take(change, layout, load_per_cpu)
-  claim if succeeds { @becomes(result, change, layout, load_per_cpu) }
-  claim if succeeds {
-    identical(result, Host.new(result.nodes, @distances, @weights))
-  }
-
-  claim if @score(layout) fails error { fails LayoutError(found) and found == error }
+  claim if succeeds { @is_changed_to(result, change, layout, load_per_cpu) }
+  claim if fails LayoutError(error) { @is_layout_error(error, layout) }
   claim if fails NodeError(error) { @is_limit_error(error, change, layout, load_per_cpu) }
-  claim (fails LayoutError) == not @can_score(layout)
 
   guest = @guest_of(layout)
 

@@ -81,6 +81,20 @@ spec fn Host.stays_in_limits(
     and has_parts_between(@load_after(number, change, layout, load_per_cpu), -0.000_001, 1000.0)
 }
 
+// All that a start or a stop promises of the host that it returns.
+spec fn Host.is_changed_to(
+  self,
+  later: Host,
+  change: Change,
+  layout: Layout,
+  load_per_cpu: Load,
+) -> Bool {
+  @becomes(later, change, layout, load_per_cpu)
+    and @keeps_other_loads(later, layout)
+    and Host.new(later.nodes, @distances, @weights) returns afresh
+    and identical(later, afresh)
+}
+
 // The later host has this one's distances and weights, and its nodes as the change leaves them.
 spec fn Host.becomes(
   self,
@@ -175,6 +189,11 @@ spec fn part_after(part: F64, change: Change, share: F64) -> F64 {
 
   sum = part + share
   if sum - share < -0.000_001 { sum.nextafter(F64.infinity()) } else { sum }
+}
+
+// The layout can't be scored, and this is the error that `score` gives.
+spec fn Host.is_layout_error(self, error: LayoutError, layout: Layout) -> Bool {
+  not @can_score(layout) and @score(layout) fails found and found == error
 }
 
 // The error names the lowest node that would be outside the limits.
