@@ -57,44 +57,15 @@ pub data Ranking { placements: List<Placement>, rejections: List<Rejection>, is_
 // `options` gives a number of cells that doesn't divide the guest.
 pub fn Host.place(self, guest: Guest, options: Options = Options {}) -> Ranking fails CellError
     uses nothing {
-  claim if options.cells is some(:exactly(count)) {
-    (fails CellError.cpus_do_not_divide) == (guest.cpus % count != 0)
-      and succeeds == guest.is_divided_by(count)
-  } else {
-    succeeds
-  }
-
   claim if succeeds {
     every placement in result.placements {
-      @is_placement_of(guest, placement)
-        and @stays_within(placement.layout, 0)
-        and every excess in placement.overcommit { excess == 0 }
+      @stays_within(placement.layout, 0) and every excess in placement.overcommit { excess == 0 }
     }
   }
 
-  claim if succeeds {
-    is_in_rank_order(result.placements) and result.placements.size <= options.count
-  }
-
-  claim if succeeds and options.cells is none {
-    result.placements.is_empty() == not has_room(@nodes, guest, 0)
-      and (every placement in result.placements {
-        @is_best_on_its_nodes(guest, 0, placement, none)
-      })
-      and (result.is_cut_short
-        or @leaves_nothing_out(guest, 0, options.count, result.placements, none))
-      and (result.is_cut_short or @starts_with_the_best(guest, 0, result.placements))
-      and @explains(guest, 0, result.placements, result.rejections)
-  }
-
-  claim if succeeds and options.cells is some(cells) {
-    any count: Int {
-      @is_cell_count(guest, 0, cells, count)
-        and @is_ranking_in_cells(guest, 0, count, options.count, result)
-    }
-  }
-
-  claim if succeeds { result.is_cut_short or has_tried_all(result.rejections) }
+  claim succeeds == (cell_error(guest, options) is none)
+  claim if fails error { error == cell_error(guest, options) }
+  claim if succeeds { @is_answer_to(guest, 0, options, result) }
   claim before Host.place_on { may_take_a_step(options) }
   claim @keeps_to_its_steps(options)
   claim if succeeds and result.is_cut_short { has_used_its_steps(options) }
@@ -116,42 +87,13 @@ pub restricted fn Host.place_overcommitted(
 ) -> Ranking fails CellError {
   weakens "A node may be given more memory than it has free."
 
-  claim if options.cells is some(:exactly(count)) {
-    (fails CellError.cpus_do_not_divide) == (guest.cpus % count != 0)
-      and succeeds == guest.is_divided_by(count)
-  } else {
-    succeeds
-  }
-
   claim if succeeds {
-    every placement in result.placements {
-      @is_placement_of(guest, placement) and @stays_within(placement.layout, allowance)
-    }
+    every placement in result.placements { @stays_within(placement.layout, allowance) }
   }
 
-  claim if succeeds {
-    is_in_rank_order(result.placements) and result.placements.size <= options.count
-  }
-
-  claim if succeeds and options.cells is none {
-    result.placements.is_empty() == not has_room(@nodes, guest, allowance)
-      and (every placement in result.placements {
-        @is_best_on_its_nodes(guest, allowance, placement, none)
-      })
-      and (result.is_cut_short
-        or @leaves_nothing_out(guest, allowance, options.count, result.placements, none))
-      and (result.is_cut_short or @starts_with_the_best(guest, allowance, result.placements))
-      and @explains(guest, allowance, result.placements, result.rejections)
-  }
-
-  claim if succeeds and options.cells is some(cells) {
-    any count: Int {
-      @is_cell_count(guest, allowance, cells, count)
-        and @is_ranking_in_cells(guest, allowance, count, options.count, result)
-    }
-  }
-
-  claim if succeeds { result.is_cut_short or has_tried_all(result.rejections) }
+  claim succeeds == (cell_error(guest, options) is none)
+  claim if fails error { error == cell_error(guest, options) }
+  claim if succeeds { @is_answer_to(guest, allowance, options, result) }
   claim before Host.place_on { may_take_a_step(options) }
   claim @keeps_to_its_steps(options)
   claim if succeeds and result.is_cut_short { has_used_its_steps(options) }

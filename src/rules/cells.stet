@@ -2,6 +2,14 @@
 
 part of numa
 
+// What a placement call fails with, or none if it succeeds.
+pub spec fn cell_error(guest: Guest, options: Options) -> CellError? {
+  some(:exactly(cell_count)) = options.cells else return none
+  if guest.cpus % cell_count != 0 { return :cpus_do_not_divide }
+  if guest.memory % cell_count != 0 { return :memory_does_not_divide }
+  none
+}
+
 pub spec fn Guest.is_divided_by(self, count: Int) -> Bool {
   count >= 1 and @cpus % count == 0 and @memory % count == 0
 }

@@ -2,6 +2,37 @@
 
 part of numa
 
+// All that a placement call promises of its ranking. The allowance of `place` is 0.
+pub spec fn Host.is_answer_to(
+  self,
+  guest: Guest,
+  allowance: Memory,
+  options: Options,
+  ranking: Ranking,
+) -> Bool {
+  placements = ranking.placements
+  (every placement in placements {
+    @is_placement_of(guest, placement) and @stays_within(placement.layout, allowance)
+  })
+    and is_in_rank_order(placements)
+    and placements.size <= options.count
+    and (ranking.is_cut_short or has_tried_all(ranking.rejections))
+    and match options.cells {
+      none => placements.is_empty() == not has_room(@nodes, guest, allowance)
+        and (every placement in placements {
+          @is_best_on_its_nodes(guest, allowance, placement, none)
+        })
+        and (ranking.is_cut_short
+          or @leaves_nothing_out(guest, allowance, options.count, placements, none))
+        and (ranking.is_cut_short or @starts_with_the_best(guest, allowance, placements))
+        and @explains(guest, allowance, placements, ranking.rejections)
+      some(cells) => any count: Int {
+        @is_cell_count(guest, allowance, cells, count)
+          and @is_ranking_in_cells(guest, allowance, count, options.count, ranking)
+      }
+    }
+}
+
 // Each placement is ahead of all the later ones, and no two run their CPUs on the same nodes.
 pub spec fn is_in_rank_order(placements: [Placement]) -> Bool {
   every at, later in placements {
