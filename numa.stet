@@ -7,6 +7,7 @@ must only panic explicitly
 part src/load
 part src/host
 part src/score
+part src/request
 part src/placement
 part src/search
 part src/bound
@@ -72,8 +73,7 @@ pub fn Host.place(self, guest: Guest, options: Options = Options {}) -> Ranking 
   claim never panics
   claim terminates
 
-  cells = options.cells else return @rank(Request { guest, allowance: 0 }, options)
-  @rank_in_cells(guest, 0, @split(guest, 0, cells), options)
+  @rank(@request_for(guest, 0, options.cells), options)
 }
 
 // Ranks placements as `place` does, but lets each node's free memory fall as far as `allowance`
@@ -100,8 +100,7 @@ pub restricted fn Host.place_overcommitted(
   claim never panics
   claim terminates
 
-  cells = options.cells else return @rank(Request { guest, allowance }, options)
-  @rank_in_cells(guest, allowance, @split(guest, allowance, cells), options)
+  @rank(@request_for(guest, allowance, options.cells), options)
 }
 
 // Returns the host as it is once a guest runs with this layout. The guest's load is `load_per_cpu`
@@ -153,37 +152,22 @@ pub fn Host.stop(self, layout: Layout, load_per_cpu: Load = Load {}) -> Host
   @start_or_stop(:stop, layout, load_per_cpu)
 }
 
-// A guest, how far below zero it may take a node's free memory, and its cells if it has any.
-data Request { guest: Guest, allowance: Memory, split: Split? = none }
-
 fn Host.rank(self, request: Request, options: Options) -> Ranking {
-  proved require request.split is none
-  claim every placement in result.placements { @satisfies(request, placement) }
-  claim is_in_rank_order(result.placements) and result.placements.size <= options.count
-  claim result.placements.is_empty() == not has_room(@nodes, request.guest, request.allowance)
-  claim every placement in result.placements {
-    @is_best_on_its_nodes(request.guest, request.allowance, placement, none)
-  }
-
-  claim result.is_cut_short
-    or @leaves_nothing_out(request.guest, request.allowance, options.count, result.placements, none)
-  claim result.is_cut_short
-    or @starts_with_the_best(request.guest, request.allowance, result.placements)
-  claim @explains(request.guest, request.allowance, result.placements, result.rejections)
-  claim result.is_cut_short or has_tried_all(result.rejections)
+  claim @is_ranking_for(request, options.count, result)
   claim before Host.place_on { may_take_a_step(options) }
   claim @keeps_to_its_steps(options)
   claim if result.is_cut_short { has_used_its_steps(options) }
 
-  if shortfall(@nodes, request) is some(lacking) {
-    prove every layout: Layout { not @fits(request.guest, request.allowance, layout) }
+  if request.split is some(split) { return @rank_in_cells(request, split, options) }
+  if shortfall(@nodes, request.guest, request.allowance) is some(lacking) {
+    prove every layout: Layout { not @fits(request, layout) }
 
     return @reject_whole_host(lacking)
   }
 
   (placements, is_cut_short) = @search(request, options)
   prove every layout: Layout {
-    if not is_cut_short and @fits(request.guest, request.allowance, layout) {
+    if not is_cut_short and @fits(request, layout) {
       placements[0].score.total.units <= @total_of(request.guest, layout)
     }
   } by {

@@ -11,8 +11,8 @@ proof fn first_is_best(
   placements: [Placement],
   layout: Layout,
 ) {
-  require host.leaves_nothing_out(request.guest, request.allowance, count, placements, none)
-  require is_in_rank_order(placements) and host.fits(request.guest, request.allowance, layout)
+  require request.split is none and host.leaves_nothing_out(request, count, placements)
+  require is_in_rank_order(placements) and host.fits(request, layout)
   claim placements.size > 0
     and placements[0].score.total.units <= host.total_of(request.guest, layout)
   decreases host.partly_used_count(layout.cpus)
@@ -67,11 +67,11 @@ spec fn Host.with_cpus_moved(self, layout: Layout, from: Int, to: Int) -> Layout
 proof fn moving_cpus_helps(host: Host, request: Request, layout: Layout, dear: Int, cheap: Int) {
   spec after = host.with_cpus_moved(layout, dear, cheap)
 
-  require host.fits(request.guest, request.allowance, layout) and dear != cheap
+  require host.fits(request, layout) and dear != cheap
   require host.is_partly_used(layout.cpus, dear) and host.is_partly_used(layout.cpus, cheap)
   require host.cpu_cost(layout.memory, cheap) <= host.cpu_cost(layout.memory, dear)
 
-  claim host.fits(request.guest, request.allowance, after)
+  claim host.fits(request, after)
   claim host.cost_of(after) <= host.cost_of(layout)
   claim host.partly_used_count(after.cpus) < host.partly_used_count(layout.cpus)
 
@@ -168,14 +168,14 @@ proof fn unused_node_is_outranked(
 ) {
   spec alone = host.alone_on(node, request.guest)
 
-  require host.leaves_nothing_out(request.guest, request.allowance, count, placements, none)
+  require request.split is none and host.leaves_nothing_out(request, count, placements)
   require every placement in placements { host.satisfies(request, placement) }
   require node < host.nodes.size and not is_used(node, placements)
   require has_room([host.nodes[node]], request.guest, request.allowance)
 
   claim are_ahead_of(placements, host.total_of(request.guest, alone), [node])
 
-  prove host.fills_all_but(alone, node) and host.fits(request.guest, request.allowance, alone)
+  prove host.fills_all_but(alone, node) and host.fits(request, alone)
   prove alone.cpu_nodes().has(node) and every other in alone.cpu_nodes() { other == node }
   prove alone.cpu_nodes().size == 1 by {
     if alone.cpu_nodes().size > 1 { prove alone.cpu_nodes()[0] < alone.cpu_nodes()[1] }

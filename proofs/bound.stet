@@ -304,7 +304,7 @@ proof fn branch_shares(host: Host, request: Request, lowest: [Size], largest: In
   spec next_node = lowest[lowest.size - 1] + 1
   spec cores = lowest.sum(node => host.cores_of(node))
 
-  require host.is_trimmed_for(request) and host.is_candidate_for(request, layout)
+  require host.is_trimmed_for(request) and host.is_candidate(request, layout)
   require lowest.size > 0 and lowest.is_prefix_of(layout.cpu_nodes())
   require every node in lowest { host.cores_of(node) <= largest }
 

@@ -78,7 +78,7 @@ proof fn layout_costs_at_least(
   layout: Layout,
 ) {
   require host.is_cheapest_first(request, prices, memory) and host.is_memory_for(request, memory)
-  require host.fits(request.guest, request.allowance, layout)
+  require host.fits(request, layout)
   require every node, price in prices { price <= host.price(node, layout.cpus) }
   claim bill(memory, prices) <= host.cost_of(layout)
 
@@ -104,8 +104,8 @@ spec fn is_filled_but_for(cpus: [Cores], filled: [Cores], partial: Int, excess: 
 }
 
 proof fn candidate_is_tried(host: Host, request: Request, filled: [Cores], layout: Layout) {
-  require host.is_candidate(request.guest, request.allowance, layout, none)
-    and filled.size == host.nodes.size
+  require request.split is none and host.is_candidate(request, layout)
+  require filled.size == host.nodes.size
   require every node, cores in filled {
     cores == if layout.cpu_nodes().has(node) { host.nodes[node].free_cores } else { 0 }
   }

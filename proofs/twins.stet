@@ -87,8 +87,8 @@ proof fn swap_keeps_cost(host: Host, layout: Layout, a: Int, b: Int) {
 }
 
 proof fn swap_keeps_candidate(host: Host, request: Request, layout: Layout, a: Int, b: Int) {
-  require host.are_alike(a, b) and host.is_candidate_for(request, layout)
-  claim host.is_candidate_for(request, layout.swapped(a, b))
+  require host.are_alike(a, b) and host.is_candidate(request, layout)
+  claim host.is_candidate(request, layout.swapped(a, b))
 
   if range_list(0, host.nodes.size).first_where(node => host.fills_all_but(layout, node))
       is some(partial) {
@@ -155,11 +155,11 @@ proof fn swap_wins_the_tie(
 ) {
   spec swapped = layout.swapped(swap.lower, swap.node)
 
-  require host.are_twins_of_each(twins) and host.is_candidate_for(request, layout)
+  require host.are_twins_of_each(twins) and host.is_candidate(request, layout)
   require lowest.is_prefix_of(layout.cpu_nodes()) and is_winning(swap, lowest, twins)
 
   claim layout.cpus[swap.node] > 0 and layout.cpus[swap.lower] == 0
-  claim host.is_candidate_for(request, swapped)
+  claim host.is_candidate(request, swapped)
   claim host.total_of(request.guest, swapped) == host.total_of(request.guest, layout)
   claim swapped.cpu_nodes() < layout.cpu_nodes()
 

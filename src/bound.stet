@@ -41,7 +41,7 @@ fn Host.sources_for(self, to: Size) -> List<Source> {
 }
 
 fn Host.bound(self, request: Request, sources: [List<Source>], branch: Branch) -> Points {
-  proved require has_room(@nodes, request.guest, request.allowance)
+  proved require @has_room_for(request)
   proved require @are_sources(sources) and @is_branch(request.guest, branch)
   proved require branch.cpu_nodes.size > 0 and @is_trimmed_for(request)
   claim @is_bound_for(request, branch, result)
@@ -85,9 +85,6 @@ fn Host.bound(self, request: Request, sources: [List<Source>], branch: Branch) -
   proof cheapest_bill_is_a_bound(self, request, sources, branch, spare, prices, memory, bound)
   bound
 }
-
-// The fewest CPUs that a node gets, if it gets any.
-fn Request.least_cpus(self) -> CpuCount { @split?.cell.cpus else 1 }
 
 fn Host.lowest_price(
   self,

@@ -17,104 +17,71 @@ CellError is Shown {
   }
 }
 
-// A guest as `count` cells, each of which needs what a guest the size of `cell` would.
-data Split { count: CpuCount, cell: Guest }
-
-fn Host.split(self, guest: Guest, allowance: Memory, cells: Cells) -> Split fails CellError {
-  claim if succeeds {
-    result.is_of(guest) and @is_cell_count(guest, allowance, cells, result.count)
-  }
-
-  match cells {
-    :exactly(count) => guest.split(count)
-    :fewest => @fewest_cells(guest, allowance)
-  }
-}
-
 fn Host.fewest_cells(self, guest: Guest, allowance: Memory) -> Split {
-  claim result.is_of(guest) and @is_cell_count(guest, allowance, :fewest, result.count)
+  claim @has_fewest_cells(guest, allowance, result)
 
-  var split = Split { count: 1, cell: guest }
-  for count in 2..@nodes.size + 1 {
-    invariant every more in split.count + 1..count { not guest.is_divided_by(more) }
+  var split = Split { cell_count: 1, cell: guest }
+  for cell_count in 2..@nodes.size + 1 {
+    invariant every more in split.cell_count + 1..cell_count { not guest.is_divided_by(more) }
 
     if @missing_nodes(split, allowance) == 0 { break }
-    split = guest.split(count) catch _ { continue }  // It doesn't divide the guest.
+    split = guest.split(cell_count) catch _ { continue }  // It doesn't divide the guest.
   }
 
   split
 }
 
-fn Guest.split(self, count: Positive) -> Split fails CellError {
-  claim if succeeds { result.count == count and result.is_of(self) }
+fn Guest.split(self, cell_count: Positive) -> Split fails CellError {
+  claim if succeeds { result.cell_count == cell_count and result.is_of(self) }
 
-  if @cpus % count != 0 { fail :cpus_do_not_divide }
-  if @memory % count != 0 { fail :memory_does_not_divide }
-  Split { count, cell: Guest { cpus: @cpus / count, memory: @memory / count } }
+  if @cpus % cell_count != 0 { fail :cpus_do_not_divide }
+  if @memory % cell_count != 0 { fail :memory_does_not_divide }
+  Split { cell_count, cell: Guest { cpus: @cpus / cell_count, memory: @memory / cell_count } }
 }
 
 // How many more nodes would have to be able to hold a cell.
 fn Host.missing_nodes(self, split: Split, allowance: Memory) -> Size {
-  claim result == max(split.count - holder_count(@nodes, split.cell, allowance), 0)
+  claim result == max(split.cell_count - holder_count(@nodes, split.cell, allowance), 0)
 
-  max(split.count - @nodes.count(node => node.can_hold(split.cell, allowance)), 0)
+  max(split.cell_count - @nodes.count(node => node.can_hold(split.cell, allowance)), 0)
 }
 
 fn Node.can_hold(self, cell: Guest, allowance: Memory) -> Bool {
   @free_cores >= cell.cpus and @room(allowance) >= cell.memory
 }
 
-fn Host.rank_in_cells(
-  self,
-  guest: Guest,
-  allowance: Memory,
-  split: Split,
-  options: Options,
-) -> Ranking {
-  spec asked = Request { guest, allowance, split }
-
-  proved require split.is_of(guest)
-  claim every placement in result.placements { @satisfies(asked, placement) }
-  claim is_in_rank_order(result.placements) and result.placements.size <= options.count
-  claim @is_ranking_in_cells(guest, allowance, split.count, options.count, result)
-  claim result.is_cut_short or has_tried_all(result.rejections)
+fn Host.rank_in_cells(self, request: Request, split: Split, options: Options) -> Ranking {
+  proved require request.split == split
+  claim @is_ranking_for(request, options.count, result)
   claim before Host.place_on { may_take_a_step(options) }
   claim @keeps_to_its_steps(options)
   claim if result.is_cut_short { has_used_its_steps(options) }
 
-  request = Request { guest, allowance, split }
-  proof cells_that_fit_have_room(self, guest, allowance, split.count)
-  prove if not @fits_in_cells(guest, allowance, split.count) {
-    @leaves_nothing_out(guest, allowance, options.count, [], split.cell)
-  } by {
-    too_few_nodes_leave_nothing_out(self, guest, allowance, split, options.count)
+  proof cells_that_fit_have_room(self, request)
+  proof too_few_nodes_leave_nothing_out(self, request, options.count)
+  if shortfall(@nodes, request.guest, request.allowance) is some(lacking) {
+    return @reject_whole_host(lacking)
   }
 
-  if shortfall(@nodes, request) is some(lacking) { return @reject_whole_host(lacking) }
-
-  missing = @missing_nodes(split, allowance)
+  missing = @missing_nodes(split, request.allowance)
   var placements = List<Placement>(), is_cut_short = false
   if missing == 0 {
     // The allowance only decides which nodes can hold a cell, so the search goes without it.
-    trimmed = @trimmed_to(split.cell, allowance)
-    proof trimming_keeps_room(self, trimmed, guest, allowance, split.count)
-    (placements, is_cut_short) = trimmed.search(Request { guest, allowance: 0, split }, options)
+    trimmed = @trimmed_to(split.cell, request.allowance)
+    proof trimming_keeps_room(self, trimmed, request)
+    (placements, is_cut_short) = trimmed.search(request.without_allowance(), options)
     spec found = placements
     placements = placements.map(placement => @with_overcommit(placement))
     prove every at, placement in placements {
       @satisfies(request, placement)
         and placement.layout.is_made_of(split.cell)
-        and placement.cpu_nodes.size == split.count
+        and placement.cpu_nodes.size == split.cell_count
     } by {
-      trimming_keeps_placement(self, trimmed, request, split, found[at])
+      trimming_keeps_placement(self, trimmed, request, found[at])
     }
 
-    prove if not is_cut_short {
-      @leaves_nothing_out(guest, allowance, options.count, placements, split.cell)
-    } by {
-      trimming_leaves_nothing_out(
-        self, trimmed, guest, allowance, split.cell, options.count, found, placements,
-      )
+    prove if not is_cut_short { @leaves_nothing_out(request, options.count, placements) } by {
+      trimming_leaves_nothing_out(self, trimmed, request, options.count, found, placements)
     }
   }
 
@@ -123,11 +90,9 @@ fn Host.rank_in_cells(
     invariant every rejection in rejections { rejection.node < number }
 
     if placements.any(placement => placement.uses_node(number)) { continue }
-    reason = node.reason_without_cell(split.cell, allowance, missing, is_cut_short)
-    prove if not is_cut_short {
-      @is_outranked(number, guest, allowance, split.cell, placements)
-    } by {
-      node_without_cell_is_outranked(self, request, split.cell, options.count, placements, number)
+    reason = node.reason_without_cell(split.cell, request.allowance, missing, is_cut_short)
+    prove if not is_cut_short { @is_outranked(number, request, placements) } by {
+      node_without_cell_is_outranked(self, request, options.count, placements, number)
     }
 
     rejections.push(Rejection { node: number, reason })
@@ -163,14 +128,14 @@ fn Host.with_overcommit(self, placement: Placement) -> Placement {
 // Puts one cell on each of these nodes, or returns none if there isn't one node for each cell.
 fn Host.place_cells_on(self, request: Request, split: Split, cpu_nodes: [Size]) -> Placement? {
   proved require request.split == split and @is_trimmed_for(request) and @is_node_set(cpu_nodes)
-  claim (result is none) == (cpu_nodes.size != split.count)
+  claim (result is none) == (cpu_nodes.size != split.cell_count)
   claim if result is some(placement) {
     @satisfies(request, placement)
       and placement.cpu_nodes == cpu_nodes
-      and @is_best_on_its_nodes(request.guest, request.allowance, placement, split.cell)
+      and @is_best_on_its_nodes(request, placement)
   }
 
-  if cpu_nodes.size != split.count { return none }
+  if cpu_nodes.size != split.cell_count { return none }
 
   var layout = Layout { cpus: List.filled(@nodes.size, 0), memory: List.filled(@nodes.size, 0) }
   for at, node in cpu_nodes {
@@ -186,6 +151,6 @@ fn Host.place_cells_on(self, request: Request, split: Split, cpu_nodes: [Size]) 
   overcommit = @overcommit(layout.memory)
   score = @score_for(request.guest, layout)
   placement = Placement { cpu_nodes: copy cpu_nodes, layout, overcommit, score }
-  proof cells_are_the_only_layout(self, request, split.cell, placement)
+  proof cells_are_the_only_layout(self, request, placement)
   placement
 }

@@ -19,16 +19,16 @@ Placement is Equal
 // Returns none if the nodes have too few cores, or so many that filling would leave one unused.
 // A guest in cells has only one layout on these nodes, so there's nothing to choose.
 fn Host.place_on(self, request: Request, cpu_nodes: [Size]) -> Placement? {
-  proved require has_room(@nodes, request.guest, request.allowance) and @is_node_set(cpu_nodes)
+  proved require @has_room_for(request) and @is_node_set(cpu_nodes)
   proved require @is_trimmed_for(request)
   claim if result is some(placement) {
     @satisfies(request, placement)
       and placement.cpu_nodes == cpu_nodes
-      and @is_best_on_its_nodes(request.guest, request.allowance, placement, request.cell())
+      and @is_best_on_its_nodes(request, placement)
   }
 
   claim every rival: Layout {
-    if @is_candidate_for(request, rival) and rival.cpu_nodes() == cpu_nodes { result is not none }
+    if @is_candidate(request, rival) and rival.cpu_nodes() == cpu_nodes { result is not none }
   }
 
   claim every partial in cpu_nodes {
@@ -55,8 +55,7 @@ fn Host.place_on(self, request: Request, cpu_nodes: [Size]) -> Placement? {
 
   excess = filled.sum(cores => i128(cores)) - request.guest.cpus
   prove every rival: Layout {
-    if @is_candidate(request.guest, request.allowance, rival, none)
-        and rival.cpu_nodes() == cpu_nodes {
+    if @is_candidate(request, rival) and rival.cpu_nodes() == cpu_nodes {
       excess >= 0
         and any partial in cpu_nodes { is_filled_but_for(rival.cpus, filled, partial, excess) }
     }
@@ -72,12 +71,12 @@ fn Host.place_on(self, request: Request, cpu_nodes: [Size]) -> Placement? {
     invariant if best is some(placement) {
       @satisfies(request, placement)
         and placement.cpu_nodes == cpu_nodes
-        and @is_candidate(request.guest, request.allowance, placement.layout, none)
+        and @is_candidate(request, placement.layout)
     }
 
     invariant every rival: Layout {
       every tried in at..cpu_nodes.size {
-        if @fits(request.guest, request.allowance, rival)
+        if @fits(request, rival)
             and is_filled_but_for(rival.cpus, filled, cpu_nodes[tried], excess) {
           best is some(placement) and placement.score.total.units <= @total_of(request.guest, rival)
         }
@@ -91,8 +90,7 @@ fn Host.place_on(self, request: Request, cpu_nodes: [Size]) -> Placement? {
     score = @score_for(request.guest, layout)
     prove @fills_all_but(layout, partial)
     prove every rival: Layout {
-      if @fits(request.guest, request.allowance, rival)
-          and is_filled_but_for(rival.cpus, filled, partial, excess) {
+      if @fits(request, rival) and is_filled_but_for(rival.cpus, filled, partial, excess) {
         score.total.units <= @total_of(request.guest, rival)
       }
     } by {
@@ -110,11 +108,11 @@ fn Host.place_on(self, request: Request, cpu_nodes: [Size]) -> Placement? {
 
 // Returns the cheapest amount of memory for each node, given where the CPUs are.
 fn Host.spread_memory(self, request: Request, cpus: [Cores]) -> List<Memory> {
-  proved require has_room(@nodes, request.guest, request.allowance)
+  proved require @has_room_for(request)
   proved require cpus.size == @nodes.size and cpus.sum() <= max_cores
   claim @is_memory_for(request, result)
   claim every rival: Layout {
-    if @fits(request.guest, request.allowance, rival) and rival.cpus == cpus {
+    if @fits(request, rival) and rival.cpus == cpus {
       range_list(0, @nodes.size).sum(node => result[node] * @price(node, cpus)) <= @cost_of(rival)
     }
   }
@@ -124,9 +122,7 @@ fn Host.spread_memory(self, request: Request, cpus: [Cores]) -> List<Memory> {
   prove bill(memory, prices)
     == range_list(0, @nodes.size).sum(node => memory[node] * @price(node, cpus))
   prove every rival: Layout {
-    if @fits(request.guest, request.allowance, rival) and rival.cpus == cpus {
-      bill(memory, prices) <= @cost_of(rival)
-    }
+    if @fits(request, rival) and rival.cpus == cpus { bill(memory, prices) <= @cost_of(rival) }
   } by {
     layout_costs_at_least(self, request, prices, memory, rival)
   }
@@ -140,7 +136,7 @@ data Offer { price: Price, node: Size, limit: Room }
 // Takes the cheapest memory first. The sort is stable, so where prices are equal, memory that's
 // free goes before any that's overcommitted, and then the lowest node goes first.
 fn Host.buy_memory(self, request: Request, prices: [Price]) -> List<Memory> {
-  proved require has_room(@nodes, request.guest, request.allowance) and prices.size == @nodes.size
+  proved require @has_room_for(request) and prices.size == @nodes.size
   claim @is_memory_for(request, result) and @is_cheapest_first(request, prices, result)
 
   var offers = @offers(prices, 0)

@@ -57,22 +57,19 @@ Shortfall is Shown {
   }
 }
 
-// Returns none if these nodes together have room for the guest.
-fn shortfall(nodes: [Node], request: Request) -> Shortfall? {
+// Returns none if these nodes together have room for what's needed, which is a guest or a cell.
+fn shortfall(nodes: [Node], need: Guest, allowance: Memory) -> Shortfall? {
   proved require nodes.size > 0
-  claim (result is none) == has_room(nodes, request.guest, request.allowance)
-  claim if result is some(lacking) {
-    is_shortfall(nodes, request.guest, request.allowance, lacking)
-  }
+  claim (result is none) == has_room(nodes, need, allowance)
+  claim if result is some(lacking) { is_shortfall(nodes, need, allowance, lacking) }
 
-  var cores: Cores = request.guest.cpus, memory: Memory = request.guest.memory
+  var cores: Cores = need.cpus, memory: Memory = need.memory
   for at, node in nodes {
-    invariant cores == max(request.guest.cpus - nodes[..at].sum(it => it.free_cores), 0)
-    invariant memory
-      == max(request.guest.memory - nodes[..at].sum(it => room_of(it, request.allowance)), 0)
+    invariant cores == max(need.cpus - nodes[..at].sum(it => it.free_cores), 0)
+    invariant memory == max(need.memory - nodes[..at].sum(it => room_of(it, allowance)), 0)
 
     cores -= min(cores, node.free_cores)
-    memory -= min(memory, node.room(request.allowance))
+    memory -= min(memory, node.room(allowance))
   }
 
   if memory == 0 {
@@ -82,10 +79,8 @@ fn shortfall(nodes: [Node], request: Request) -> Shortfall? {
   // What's freed on a node makes no room until that node is back within the allowance, so it's
   // best to free it all on the one that has the most free.
   roomiest = nodes.max_by(node => node.free_memory) else panic("there's a node")
-  beyond_allowance = max(-roomiest.free_memory - request.allowance, 0)
-  proof roomiest_node_takes_least(
-    nodes, request.guest, request.allowance, memory, roomiest.free_memory,
-  )
+  beyond_allowance = max(-roomiest.free_memory - allowance, 0)
+  proof roomiest_node_takes_least(nodes, need, allowance, memory, roomiest.free_memory)
   Shortfall { cores, memory: memory + beyond_allowance }
 }
 
@@ -97,9 +92,9 @@ fn Host.reject_whole_host(self, lacking: Shortfall) -> Ranking {
 }
 
 fn Host.rejections(self, request: Request, placements: [Placement]) -> List<Rejection> {
-  proved require has_room(@nodes, request.guest, request.allowance)
+  proved require request.split is none and @has_room_for(request)
   proved require every placement in placements { @is_shaped_for(placement.layout) }
-  claim @explains(request.guest, request.allowance, placements, result)
+  claim @explains(request, placements, result)
 
   var rejections = List<Rejection>()
   for node in 0..@nodes.size {
@@ -113,11 +108,13 @@ fn Host.rejections(self, request: Request, placements: [Placement]) -> List<Reje
 }
 
 fn Host.reason_unused(self, request: Request, placements: [Placement], node: Size) -> Reason {
-  proved require has_room(@nodes, request.guest, request.allowance) and node < @nodes.size
-  claim @is_true_of(node, request.guest, request.allowance, placements, result)
+  proved require request.split is none and @has_room_for(request) and node < @nodes.size
+  claim @is_true_of(node, request, placements, result)
 
   if @nodes[node].is_full(request.allowance) { return :full }
-  if shortfall([@nodes[node]], request) is some(lacking) { return :too_small(lacking) }
+  if shortfall([@nodes[node]], request.guest, request.allowance) is some(lacking) {
+    return :too_small(lacking)
+  }
 
   var alone = Layout { cpus: List.filled(@nodes.size, 0), memory: List.filled(@nodes.size, 0) }
   alone.cpus[node] = request.guest.cpus
@@ -137,9 +134,7 @@ fn Node.reason_without_cell(
   is_cut_short: Bool,
 ) -> Reason {
   if @is_full(allowance) { return :full }
-  if shortfall([self], Request { guest: cell, allowance }) is some(lacking) {
-    return :too_small_for_cell(lacking)
-  }
+  if shortfall([self], cell, allowance) is some(lacking) { return :too_small_for_cell(lacking) }
 
   if missing > 0 { return :too_few_nodes(missing) }
   if is_cut_short { :cell_not_tried } else { :cell_outranked }

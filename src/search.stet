@@ -16,21 +16,12 @@ data Lead { branch: Branch, bound: Points }
 // Returns the best placements in order, with at most one for each set of nodes, and whether
 // `max_steps` stopped it. It goes depth first, and takes the most promising branch first.
 fn Host.search(self, request: Request, options: Options) -> (List<Placement>, Bool) {
-  proved require has_room(@nodes, request.guest, request.allowance) and @is_trimmed_for(request)
+  proved require @has_room_for(request) and @is_trimmed_for(request)
   claim every placement in result.0 { @satisfies(request, placement) }
-  claim every placement in result.0 {
-    @is_best_on_its_nodes(request.guest, request.allowance, placement, request.cell())
-  }
+  claim every placement in result.0 { @is_best_on_its_nodes(request, placement) }
 
   claim is_in_rank_order(result.0) and 1 <= result.0.size <= options.count
-  claim result.1
-    or @leaves_nothing_out(
-      request.guest,
-      request.allowance,
-      options.count,
-      result.0,
-      request.cell(),
-    )
+  claim result.1 or @leaves_nothing_out(request, options.count, result.0)
   claim before Host.place_on { may_take_a_step(options) }
   claim @keeps_to_its_steps(options)
   claim if result.1 { has_used_its_steps(options) }
@@ -100,7 +91,7 @@ fn Host.leads(
   parent: Branch,
   must_go_on: Bool,
 ) -> List<Lead> {
-  proved require has_room(@nodes, request.guest, request.allowance) and @is_trimmed_for(request)
+  proved require @has_room_for(request) and @is_trimmed_for(request)
   proved require @are_sources(sources) and @are_twins_of_each(lowest_twins)
   proved require @is_branch(request.guest, parent)
   claim every lead in result {

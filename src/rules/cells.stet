@@ -10,18 +10,26 @@ pub spec fn cell_error(guest: Guest, options: Options) -> CellError? {
   none
 }
 
-pub spec fn Guest.is_divided_by(self, count: Int) -> Bool {
-  count >= 1 and @cpus % count == 0 and @memory % count == 0
+pub spec fn Guest.is_divided_by(self, cell_count: Int) -> Bool {
+  cell_count >= 1 and @cpus % cell_count == 0 and @memory % cell_count == 0
 }
 
-// The size of each cell, if the guest is in `count` of them.
-pub spec fn Guest.cell(self, count: Int) -> Guest {
+// The size of each cell, if the guest is in `cell_count` of them.
+pub spec fn Guest.cell(self, cell_count: Int) -> Guest {
   opaque
 
-  require @is_divided_by(count)
-  claim result.cpus * count == @cpus and result.memory * count == @memory
+  require @is_divided_by(cell_count)
+  claim result.cpus * cell_count == @cpus and result.memory * cell_count == @memory
 
-  Guest { cpus: @cpus / count, memory: @memory / count }
+  Guest { cpus: @cpus / cell_count, memory: @memory / cell_count }
+}
+
+spec fn Split.is_of(self, guest: Guest) -> Bool {
+  guest.is_divided_by(@cell_count) and @cell == guest.cell(@cell_count)
+}
+
+spec fn Placement.is_in_cells(self, split: Split) -> Bool {
+  @layout.is_made_of(split.cell) and @cpu_nodes.size == split.cell_count
 }
 
 spec fn has_room_for_cell(node: Node, cell: Guest, allowance: Int) -> Bool {
@@ -32,101 +40,21 @@ spec fn holder_count(nodes: [Node], cell: Guest, allowance: Int) -> Int {
   nodes.count(node => has_room_for_cell(node, cell, allowance))
 }
 
-// The number divides the guest, and that many nodes can each hold a cell.
-pub spec fn Host.fits_in_cells(self, guest: Guest, allowance: Int, count: Int) -> Bool {
-  guest.is_divided_by(count) and holder_count(@nodes, guest.cell(count), allowance) >= count
+// As many nodes as there are cells can each hold one.
+spec fn Host.has_nodes_for(self, split: Split, allowance: Int) -> Bool {
+  holder_count(@nodes, split.cell, allowance) >= split.cell_count
 }
 
-// `count` is the number of cells that `cells` asks for.
-pub spec fn Host.is_cell_count(
-  self,
-  guest: Guest,
-  allowance: Int,
-  cells: Cells,
-  count: Int,
-) -> Bool {
-  guest.is_divided_by(count) and match cells {
-    :exactly(number) => count == number
-    :fewest => count <= @nodes.size
-      and (every fewer in 1..count { not @fits_in_cells(guest, allowance, fewer) })
-      and (@fits_in_cells(guest, allowance, count)
-        or every more in count + 1..@nodes.size + 1 { not guest.is_divided_by(more) })
-  }
-}
-
-// What a ranking of at most `most` placements has to be, for a guest in `count` cells.
-pub spec fn Host.is_ranking_in_cells(
-  self,
-  guest: Guest,
-  allowance: Int,
-  count: Int,
-  most: Int,
-  ranking: Ranking,
-) -> Bool {
-  opaque
-
-  if not guest.is_divided_by(count) { return false }
-  cell = guest.cell(count)
-  placements = ranking.placements
-  placements.is_empty() == not @fits_in_cells(guest, allowance, count)
-    and (every placement in placements {
-      placement.layout.is_made_of(cell) and placement.cpu_nodes.size == count
-    })
-    and (ranking.is_cut_short or @leaves_nothing_out(guest, allowance, most, placements, cell))
-    and @rejects_the_unused(placements, ranking.rejections)
-    and every rejection in ranking.rejections {
-      @is_true_in_cells(rejection.node, guest, allowance, count, placements, rejection.reason)
-    }
-}
-
-// The reason is the first that's true of the node.
-spec fn Host.is_true_in_cells(
-  self,
-  number: Int,
-  guest: Guest,
-  allowance: Int,
-  count: Int,
-  placements: [Placement],
-  reason: Reason,
-) -> Bool {
-  require guest.is_divided_by(count)
-
-  node = @nodes.get(number) else return false
-  cell = guest.cell(count)
-  holders = holder_count(@nodes, cell, allowance)
-  if not has_room(@nodes, guest, allowance) {
-    reason is :host_too_small(lacking) and is_shortfall(@nodes, guest, allowance, lacking)
-  } else if node.free_cores == 0 and room_of(node, allowance) == 0 {
-    reason is :full
-  } else if not has_room_for_cell(node, cell, allowance) {
-    reason is :too_small_for_cell(lacking) and is_shortfall([node], cell, allowance, lacking)
-  } else if holders < count {
-    reason is :too_few_nodes(missing) and missing == count - holders
-  } else {
-    reason is :cell_not_tried
-      or (reason is :cell_outranked and @is_outranked(number, guest, allowance, cell, placements))
-  }
-}
-
-// Every candidate that uses the node ranks behind all of the placements.
-spec fn Host.is_outranked(
-  self,
-  node: Int,
-  guest: Guest,
-  allowance: Int,
-  cell: Guest,
-  placements: [Placement],
-) -> Bool {
-  opaque
-
-  every layout: Layout {
-    if @is_candidate(guest, allowance, layout, cell)
-        and layout.cpu_nodes().any(used => used == node) {
-      are_ahead_of(placements, @total_of(guest, layout), layout.cpu_nodes())
+// The split is the one that `:fewest` asks for. None with fewer cells fits, and if this one doesn't
+// either, the host has too few nodes for any with more.
+spec fn Host.has_fewest_cells(self, guest: Guest, allowance: Int, split: Split) -> Bool {
+  split.is_of(guest) and split.cell_count <= @nodes.size and every other: Split {
+    if other.is_of(guest) and other.cell_count < split.cell_count {
+      not @has_nodes_for(other, allowance)
+    } else if other.is_of(guest) and other.cell_count > split.cell_count {
+      @has_nodes_for(split, allowance) or other.cell_count > @nodes.size
+    } else {
+      true
     }
   }
-}
-
-spec fn Split.is_of(self, guest: Guest) -> Bool {
-  guest.is_divided_by(@count) and @cell == guest.cell(@count)
 }

@@ -35,30 +35,18 @@ pub spec fn Host.stays_within(self, layout: Layout, allowance: Int) -> Bool {
   }
 }
 
-pub spec fn Host.fits(self, guest: Guest, allowance: Int, layout: Layout) -> Bool {
-  @stays_within(layout, allowance) and layout.holds(guest)
+spec fn Host.fits(self, request: Request, layout: Layout) -> Bool {
+  @stays_within(layout, request.allowance) and layout.holds(request.guest)
 }
 
-// A layout that a ranking could offer. It's made of cells of this size if there's a `cell`, and
+// A layout that a ranking could offer. It's made of the request's cells if it has any, and
 // otherwise takes all the free cores of all but one of its nodes.
-pub spec fn Host.is_candidate(
-  self,
-  guest: Guest,
-  allowance: Int,
-  layout: Layout,
-  cell: Guest?,
-) -> Bool {
-  @fits(guest, allowance, layout) and match cell {
-    some(size) => layout.is_made_of(size)
+spec fn Host.is_candidate(self, request: Request, layout: Layout) -> Bool {
+  @fits(request, layout) and match request.split {
+    some(split) => layout.is_made_of(split.cell)
     none => any node in 0..@nodes.size { @fills_all_but(layout, node) }
   }
 }
-
-spec fn Host.is_candidate_for(self, request: Request, layout: Layout) -> Bool {
-  @is_candidate(request.guest, request.allowance, layout, request.cell())
-}
-
-spec fn Request.cell(self) -> Guest? { @split?.cell }
 
 // Each node has one whole cell, or nothing.
 pub spec fn Layout.is_made_of(self, cell: Guest) -> Bool {
@@ -85,18 +73,12 @@ pub spec fn Layout.cpu_nodes(self) -> [Size] {
 }
 
 // The placement is a candidate, and no candidate on the same nodes scores less.
-pub spec fn Host.is_best_on_its_nodes(
-  self,
-  guest: Guest,
-  allowance: Int,
-  placement: Placement,
-  cell: Guest?,
-) -> Bool {
+spec fn Host.is_best_on_its_nodes(self, request: Request, placement: Placement) -> Bool {
   opaque
 
-  @is_candidate(guest, allowance, placement.layout, cell) and every rival: Layout {
-    if @is_candidate(guest, allowance, rival, cell) and rival.cpu_nodes() == placement.cpu_nodes {
-      placement.score.total.units <= @total_of(guest, rival)
+  @is_candidate(request, placement.layout) and every rival: Layout {
+    if @is_candidate(request, rival) and rival.cpu_nodes() == placement.cpu_nodes {
+      placement.score.total.units <= @total_of(request.guest, rival)
     }
   }
 }

@@ -10,27 +10,54 @@ pub spec fn Host.is_answer_to(
   options: Options,
   ranking: Ranking,
 ) -> Bool {
-  placements = ranking.placements
-  (every placement in placements {
-    @is_placement_of(guest, placement) and @stays_within(placement.layout, allowance)
-  })
+  any request: Request {
+    @is_request_for(guest, allowance, options.cells, request)
+      and @is_ranking_for(request, options.count, ranking)
+  }
+}
+
+// The request is the one that a call with these arguments makes.
+spec fn Host.is_request_for(
+  self,
+  guest: Guest,
+  allowance: Memory,
+  cells: Cells?,
+  request: Request,
+) -> Bool {
+  request.guest == guest and request.allowance == allowance and match cells {
+    none => request.split is none
+    some(:exactly(cell_count)) =>
+      request.split is some(split) and split.is_of(guest) and split.cell_count == cell_count
+    some(:fewest) => request.split is some(split) and @has_fewest_cells(guest, allowance, split)
+  }
+}
+
+// What a ranking of at most `count` placements has to be.
+spec fn Host.is_ranking_for(self, request: Request, count: Int, ranking: Ranking) -> Bool {
+  Ranking { placements, rejections, is_cut_short } = ranking
+  (every placement in placements { @satisfies(request, placement) })
     and is_in_rank_order(placements)
-    and placements.size <= options.count
-    and (ranking.is_cut_short or has_tried_all(ranking.rejections))
-    and match options.cells {
-      none => placements.is_empty() == not has_room(@nodes, guest, allowance)
-        and (every placement in placements {
-          @is_best_on_its_nodes(guest, allowance, placement, none)
-        })
-        and (ranking.is_cut_short
-          or @leaves_nothing_out(guest, allowance, options.count, placements, none))
-        and (ranking.is_cut_short or @starts_with_the_best(guest, allowance, placements))
-        and @explains(guest, allowance, placements, ranking.rejections)
-      some(cells) => any count: Int {
-        @is_cell_count(guest, allowance, cells, count)
-          and @is_ranking_in_cells(guest, allowance, count, options.count, ranking)
-      }
+    and placements.size <= count
+    and placements.is_empty() == not @can_place(request)
+    and @explains(request, placements, rejections)
+    and (is_cut_short
+      or (@leaves_nothing_out(request, count, placements) and has_tried_all(rejections)))
+    and match request.split {
+      none => (every placement in placements { @is_best_on_its_nodes(request, placement) })
+        and (is_cut_short or @starts_with_the_best(request, placements))
+      some(split) => every placement in placements { placement.is_in_cells(split) }
     }
+}
+
+spec fn Host.can_place(self, request: Request) -> Bool {
+  match request.split {
+    none => @has_room_for(request)
+    some(split) => @has_nodes_for(split, request.allowance)
+  }
+}
+
+spec fn Host.has_room_for(self, request: Request) -> Bool {
+  has_room(@nodes, request.guest, request.allowance)
 }
 
 // Each placement is ahead of all the later ones, and no two run their CPUs on the same nodes.
@@ -65,33 +92,26 @@ pub spec fn accounts_for(
 }
 
 // No candidate that belongs among the best `count` is missing.
-pub spec fn Host.leaves_nothing_out(
+spec fn Host.leaves_nothing_out(
   self,
-  guest: Guest,
-  allowance: Int,
+  request: Request,
   count: Int,
   placements: [Placement],
-  cell: Guest?,
 ) -> Bool {
   opaque
 
   every layout: Layout {
-    if @is_candidate(guest, allowance, layout, cell) {
-      accounts_for(placements, count, @total_of(guest, layout), layout.cpu_nodes())
+    if @is_candidate(request, layout) {
+      accounts_for(placements, count, @total_of(request.guest, layout), layout.cpu_nodes())
     }
   }
 }
 
 // No layout that fits, whether or not it's a candidate, scores less than the first placement.
-pub spec fn Host.starts_with_the_best(
-  self,
-  guest: Guest,
-  allowance: Int,
-  placements: [Placement],
-) -> Bool {
+spec fn Host.starts_with_the_best(self, request: Request, placements: [Placement]) -> Bool {
   every layout: Layout {
-    if @fits(guest, allowance, layout) {
-      placements.size > 0 and placements[0].score.total.units <= @total_of(guest, layout)
+    if @fits(request, layout) {
+      placements.size > 0 and placements[0].score.total.units <= @total_of(request.guest, layout)
     }
   }
 }

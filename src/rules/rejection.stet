@@ -4,15 +4,14 @@ part of numa
 
 // Each node is either used by a placement or rejected once, in order, for the one reason that's
 // true.
-pub spec fn Host.explains(
+spec fn Host.explains(
   self,
-  guest: Guest,
-  allowance: Int,
+  request: Request,
   placements: [Placement],
   rejections: [Rejection],
 ) -> Bool {
   @rejects_the_unused(placements, rejections) and every rejection in rejections {
-    @is_true_of(rejection.node, guest, allowance, placements, rejection.reason)
+    @is_true_of(rejection.node, request, placements, rejection.reason)
   }
 }
 
@@ -30,30 +29,51 @@ spec fn is_used(node: Int, placements: [Placement]) -> Bool {
   }
 }
 
+// The reason is the first that's true of the node.
 spec fn Host.is_true_of(
   self,
   number: Int,
-  guest: Guest,
-  allowance: Int,
+  request: Request,
   placements: [Placement],
   reason: Reason,
 ) -> Bool {
   node = @nodes.get(number) else return false
-  if not has_room(@nodes, guest, allowance) {
-    return reason is :host_too_small(lacking) and is_shortfall(@nodes, guest, allowance, lacking)
+  (guest, allowance) = (request.guest, request.allowance)
+  if not @has_room_for(request) {
+    reason is :host_too_small(lacking) and is_shortfall(@nodes, guest, allowance, lacking)
+  } else if node.free_cores == 0 and room_of(node, allowance) == 0 {
+    reason is :full
+  } else if request.split is some(split) {
+    holders = holder_count(@nodes, split.cell, allowance)
+    if not has_room_for_cell(node, split.cell, allowance) {
+      reason is :too_small_for_cell(lacking)
+        and is_shortfall([node], split.cell, allowance, lacking)
+    } else if holders < split.cell_count {
+      reason is :too_few_nodes(missing) and missing == split.cell_count - holders
+    } else {
+      reason is :cell_not_tried
+        or (reason is :cell_outranked and @is_outranked(number, request, placements))
+    }
+  } else {
+    alone = @alone_on(number, guest)
+    if not has_room([node], guest, allowance) {
+      reason is :too_small(lacking) and is_shortfall([node], guest, allowance, lacking)
+    } else if are_ahead_of(placements, @total_of(guest, alone), [Size(number)]) {
+      reason is :outranked(score) and @is_score_of(alone, score)
+    } else {
+      reason is :not_tried
+    }
   }
+}
 
-  is_full = node.free_cores == 0 and room_of(node, allowance) == 0
-  alone = @alone_on(number, guest)
-  is_outranked = are_ahead_of(placements, @total_of(guest, alone), [Size(number)])
-  match reason {
-    :host_too_small(_) => false
-    :full => is_full
-    :too_small(lacking) => not is_full and is_shortfall([node], guest, allowance, lacking)
-    :outranked(score) =>
-      has_room([node], guest, allowance) and is_outranked and @is_score_of(alone, score)
-    :not_tried => has_room([node], guest, allowance) and not is_outranked
-    :too_small_for_cell(_) | :too_few_nodes(_) | :cell_outranked | :cell_not_tried => false
+// Every candidate that uses the node ranks behind all of the placements.
+spec fn Host.is_outranked(self, node: Int, request: Request, placements: [Placement]) -> Bool {
+  opaque
+
+  every layout: Layout {
+    if @is_candidate(request, layout) and layout.cpu_nodes().any(used => used == node) {
+      are_ahead_of(placements, @total_of(request.guest, layout), layout.cpu_nodes())
+    }
   }
 }
 
