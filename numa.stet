@@ -8,6 +8,7 @@ part src/load
 part src/host
 part src/score
 part src/request
+part src/ranking
 part src/placement
 part src/search
 part src/bound
@@ -32,11 +33,13 @@ part proofs/twins
 part proofs/search
 part proofs/best
 part proofs/cells
+part proofs/ranking
 part proofs/shortfall
 
 // Only these calls may search, hand out memory or change a host, so a new function can't borrow the
 // code that overcommits and leave off the mark.
 claim never uses Host.place_on except [Host.place, Host.place_overcommitted]
+claim never uses Host.place_packed_on except [Host.place, Host.place_overcommitted]
 claim never uses Host.place_cells_on except [Host.place, Host.place_overcommitted]
 claim never uses Host.buy_memory except [Host.place, Host.place_overcommitted]
 claim never uses Host.start_or_stop except [Host.start, Host.start_overcommitted, Host.stop]
@@ -150,34 +153,4 @@ pub fn Host.stop(self, layout: Layout, load_per_cpu: Load = Load {}) -> Host
   claim terminates
 
   @start_or_stop(:stop, layout, load_per_cpu)
-}
-
-fn Host.rank(self, request: Request, options: Options) -> Ranking {
-  claim @is_ranking_for(request, options.count, result)
-  claim before Host.place_on { may_take_a_step(options) }
-  claim @keeps_to_its_steps(options)
-  claim if result.is_cut_short { has_used_its_steps(options) }
-
-  if request.split is some(split) { return @rank_in_cells(request, split, options) }
-  if shortfall(@nodes, request.guest, request.allowance) is some(lacking) {
-    prove every layout: Layout { not @fits(request, layout) }
-
-    return @reject_whole_host(lacking)
-  }
-
-  (placements, is_cut_short) = @search(request, options)
-  prove every layout: Layout {
-    if not is_cut_short and @fits(request, layout) {
-      placements[0].score.total.units <= @total_of(request.guest, layout)
-    }
-  } by {
-    first_is_best(self, request, options.count, placements, layout)
-  }
-
-  rejections = @rejections(request, placements)
-  prove every rejection in rejections { is_cut_short or rejection.reason is not :not_tried } by {
-    unused_node_is_outranked(self, request, options.count, placements, rejection.node)
-  }
-
-  Ranking { placements, rejections, is_cut_short }
 }

@@ -156,30 +156,3 @@ proof fn move_changes_cost(
     move_changes_cost(host, before, after, dear, cheap, moved, end - 1)
   }
 }
-
-// A node that could hold the whole guest is a candidate by itself, so a full search accounts for
-// it.
-proof fn unused_node_is_outranked(
-  host: Host,
-  request: Request,
-  count: Positive,
-  placements: [Placement],
-  node: Size,
-) {
-  spec alone = host.alone_on(node, request.guest)
-
-  require request.split is none and host.leaves_nothing_out(request, count, placements)
-  require every placement in placements { host.satisfies(request, placement) }
-  require node < host.nodes.size and not is_used(node, placements)
-  require has_room([host.nodes[node]], request.guest, request.allowance)
-
-  claim are_ahead_of(placements, host.total_of(request.guest, alone), [node])
-
-  prove host.fills_all_but(alone, node) and host.fits(request, alone)
-  prove alone.cpu_nodes().has(node) and every other in alone.cpu_nodes() { other == node }
-  prove alone.cpu_nodes().size == 1 by {
-    if alone.cpu_nodes().size > 1 { prove alone.cpu_nodes()[0] < alone.cpu_nodes()[1] }
-  }
-
-  prove accounts_for(placements, count, host.total_of(request.guest, alone), alone.cpu_nodes())
-}

@@ -13,34 +13,26 @@ pub type Placement {
 
 Placement is Equal
 
+// One step of the search, which returns the best placement whose CPUs are on just these nodes, if
+// there's one. It leaves `overcommit` empty, for `rank` to fill in if the placement is kept.
+fn Host.place_on(self, request: Request, cpu_nodes: [Size]) -> Placement? {
+  proved require @has_room_for(request) and @is_node_set(cpu_nodes)
+  proved require @is_trimmed_for(request)
+  claim @is_best_on(request, cpu_nodes, result)
+
+  match request.split {
+    none => @place_packed_on(request, cpu_nodes)
+    some(split) => @place_cells_on(request, split, cpu_nodes)
+  }
+}
+
 // Fills the cores of all these nodes but one, which runs the rest of the CPUs. Wherever the memory
 // is, it's cheapest to fill the cheapest nodes first, so some best placement always has this form.
 //
 // Returns none if the nodes have too few cores, or so many that filling would leave one unused.
-// A guest in cells has only one layout on these nodes, so there's nothing to choose.
-fn Host.place_on(self, request: Request, cpu_nodes: [Size]) -> Placement? {
-  proved require @has_room_for(request) and @is_node_set(cpu_nodes)
-  proved require @is_trimmed_for(request)
-  claim if result is some(placement) {
-    @satisfies(request, placement)
-      and placement.cpu_nodes == cpu_nodes
-      and @is_best_on_its_nodes(request, placement)
-  }
-
-  claim every rival: Layout {
-    if @is_candidate(request, rival) and rival.cpu_nodes() == cpu_nodes { result is not none }
-  }
-
-  claim every partial in cpu_nodes {
-    if 0 <= cpu_nodes.sum(node => @cores_of(node)) - request.guest.cpus < @cores_of(partial) {
-      result is not none
-    }
-  }
-
-  if request.split is some(split) {
-    proof cells_are_tried(self, request, split, cpu_nodes)
-    return @place_cells_on(request, split, cpu_nodes)
-  }
+fn Host.place_packed_on(self, request: Request, cpu_nodes: [Size]) -> Placement? {
+  proved require request.split is none and @has_room_for(request) and @is_node_set(cpu_nodes)
+  claim @is_best_on(request, cpu_nodes, result)
 
   var filled = List<Cores>.filled(@nodes.size, 0)
   for at, node in cpu_nodes {
@@ -74,6 +66,10 @@ fn Host.place_on(self, request: Request, cpu_nodes: [Size]) -> Placement? {
         and @is_candidate(request, placement.layout)
     }
 
+    invariant if best is none {
+      every tried in cpu_nodes[at..] { @cores_of(tried) <= excess }
+    }
+
     invariant every rival: Layout {
       every tried in at..cpu_nodes.size {
         if @fits(request, rival)
@@ -99,11 +95,35 @@ fn Host.place_on(self, request: Request, cpu_nodes: [Size]) -> Placement? {
     }
 
     if best is some(other) and other.score.total <= score.total { continue }
-    overcommit = @overcommit(layout.memory)
-    best = Placement { cpu_nodes: copy cpu_nodes, layout, overcommit, score }
+    best = Placement { cpu_nodes: copy cpu_nodes, layout, overcommit: [], score }
   }
 
   best
+}
+
+// Puts one cell on each of these nodes, or returns none if there isn't one node for each cell.
+fn Host.place_cells_on(self, request: Request, split: Split, cpu_nodes: [Size]) -> Placement? {
+  proved require request.split == split and @is_trimmed_for(request) and @is_node_set(cpu_nodes)
+  claim @is_best_on(request, cpu_nodes, result)
+
+  proof cells_are_tried(self, request, split, cpu_nodes)
+  if cpu_nodes.size != split.cell_count { return none }
+
+  var layout = Layout { cpus: List.filled(@nodes.size, 0), memory: List.filled(@nodes.size, 0) }
+  for at, node in cpu_nodes {
+    invariant @is_shaped_for(layout) and layout.is_made_of(split.cell)
+    invariant every other, cpus in layout.cpus { (cpus > 0) == cpu_nodes[..at].has(other) }
+    invariant layout.cpus.sum() == at * split.cell.cpus
+      and layout.memory.sum() == at * split.cell.memory
+
+    layout.cpus[node] = split.cell.cpus
+    layout.memory[node] = split.cell.memory
+  }
+
+  score = @score_for(request.guest, layout)
+  placement = Placement { cpu_nodes: copy cpu_nodes, layout, overcommit: [], score }
+  proof cells_are_the_only_layout(self, request, placement)
+  placement
 }
 
 // Returns the cheapest amount of memory for each node, given where the CPUs are.
@@ -172,12 +192,6 @@ fn Host.offers(self, prices: [Price], allowance: Memory) -> List<Offer> {
   List.filled_by(@nodes.size, node => {
     Offer { price: prices[node], node, limit: @nodes[node].room(allowance) }
   })
-}
-
-fn Host.overcommit(self, memory: [Memory]) -> List<Memory> {
-  proved require memory.size == @nodes.size
-
-  List.filled_by(@nodes.size, node => max(memory[node] - @nodes[node].room(0), 0))
 }
 
 type Room = Int where 0 <= it <= 2 * max_memory

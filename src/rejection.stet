@@ -91,27 +91,51 @@ fn Host.reject_whole_host(self, lacking: Shortfall) -> Ranking {
   Ranking { placements: [], rejections, is_cut_short: false }
 }
 
-fn Host.rejections(self, request: Request, placements: [Placement]) -> List<Rejection> {
-  proved require request.split is none and @has_room_for(request)
-  proved require every placement in placements { @is_shaped_for(placement.layout) }
-  claim @explains(request, placements, result)
+fn Host.rejections(
+  self,
+  request: Request,
+  placements: [Placement],
+  is_cut_short: Bool,
+) -> List<Rejection> {
+  proved require @has_room_for(request)
+    and every placement in placements { @is_shaped_for(placement.layout) }
+  proved require is_cut_short or @outranks_the_unused(request, placements)
+  claim @explains(request, placements, result) and (is_cut_short or has_tried_all(result))
 
+  missing = if request.split is some(split) { @missing_nodes(split, request.allowance) } else { 0 }
   var rejections = List<Rejection>()
-  for node in 0..@nodes.size {
-    invariant every rejection in rejections { rejection.node < node }
+  for number, node in @nodes {
+    invariant every rejection in rejections { rejection.node < number }
 
-    if placements.any(placement => placement.uses_node(node)) { continue }
-    rejections.push(Rejection { node, reason: @reason_unused(request, placements, node) })
+    if placements.any(placement => placement.uses_node(number)) { continue }
+    reason: Reason = if node.is_full(request.allowance) {
+      :full
+    } else if request.split is some(split) {
+      node.reason_without_cell(split.cell, request.allowance, missing, is_cut_short)
+    } else {
+      @reason_without_guest(request, placements, number)
+    }
+
+    prove @is_true_of(number, request, placements, reason)
+    prove is_cut_short or reason is not :not_tried | :cell_not_tried
+    rejections.push(Rejection { node: number, reason })
   }
 
   rejections
 }
 
-fn Host.reason_unused(self, request: Request, placements: [Placement], node: Size) -> Reason {
-  proved require request.split is none and @has_room_for(request) and node < @nodes.size
+// Why a node that isn't full doesn't get the whole of a guest that has no cells.
+fn Host.reason_without_guest(
+  self,
+  request: Request,
+  placements: [Placement],
+  node: Size,
+) -> Reason {
+  proved require request.split is none and @has_room_for(request)
+  proved require node < @nodes.size and not @nodes[node].is_full(request.allowance)
   claim @is_true_of(node, request, placements, result)
+  claim if @is_outranked(node, request, placements) { result is not :not_tried }
 
-  if @nodes[node].is_full(request.allowance) { return :full }
   if shortfall([@nodes[node]], request.guest, request.allowance) is some(lacking) {
     return :too_small(lacking)
   }
@@ -120,12 +144,14 @@ fn Host.reason_unused(self, request: Request, placements: [Placement], node: Siz
   alone.cpus[node] = request.guest.cpus
   alone.memory[node] = request.guest.memory
   prove alone == @alone_on(node, request.guest)
+  proof guest_alone_is_a_candidate(self, request, node)
   score = @score_for(request.guest, alone)
   is_outranked = placements.all(placement => placement.outranks(score.total, [node]))
   if is_outranked { :outranked(score) } else { :not_tried }
 }
 
-// `missing` is how many more nodes would have to be able to hold a cell.
+// Why a node that isn't full doesn't get a cell. `missing` is how many more nodes would have to be
+// able to hold one.
 fn Node.reason_without_cell(
   self,
   cell: Guest,
@@ -133,7 +159,6 @@ fn Node.reason_without_cell(
   missing: Size,
   is_cut_short: Bool,
 ) -> Reason {
-  if @is_full(allowance) { return :full }
   if shortfall([self], cell, allowance) is some(lacking) { return :too_small_for_cell(lacking) }
 
   if missing > 0 { return :too_few_nodes(missing) }

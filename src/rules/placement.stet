@@ -2,21 +2,26 @@
 
 part of numa
 
-spec fn Host.satisfies(self, request: Request, placement: Placement) -> Bool {
-  @is_placement_of(request.guest, placement) and @stays_within(placement.layout, request.allowance)
-}
-
 // The placement holds the whole guest, and what it says about itself is true.
 pub spec fn Host.is_placement_of(self, guest: Guest, placement: Placement) -> Bool {
+  @lays_out(guest, placement) and @tells_its_overcommit(placement)
+}
+
+// The layout holds the whole guest, and the score and `cpu_nodes` are that layout's.
+spec fn Host.lays_out(self, guest: Guest, placement: Placement) -> Bool {
   layout = placement.layout
   @is_shaped_for(layout)
     and layout.holds(guest)
     and @is_score_of(layout, placement.score)
     and @is_node_set(placement.cpu_nodes)
-    and (every node, cpus in layout.cpus { (cpus > 0) == placement.cpu_nodes.has(node) })
+    and every node, cpus in layout.cpus { (cpus > 0) == placement.cpu_nodes.has(node) }
+}
+
+spec fn Host.tells_its_overcommit(self, placement: Placement) -> Bool {
+  @is_shaped_for(placement.layout)
     and placement.overcommit.size == @nodes.size
     and every node, excess in placement.overcommit {
-      excess == max(layout.memory[node] - max(@nodes[node].free_memory, 0), 0)
+      excess == max(placement.layout.memory[node] - max(@nodes[node].free_memory, 0), 0)
     }
 }
 
@@ -37,6 +42,10 @@ pub spec fn Host.stays_within(self, layout: Layout, allowance: Int) -> Bool {
 
 spec fn Host.fits(self, request: Request, layout: Layout) -> Bool {
   @stays_within(layout, request.allowance) and layout.holds(request.guest)
+}
+
+spec fn Host.satisfies(self, request: Request, placement: Placement) -> Bool {
+  @lays_out(request.guest, placement) and @stays_within(placement.layout, request.allowance)
 }
 
 // A layout that a ranking could offer. It's made of the request's cells if it has any, and

@@ -35,13 +35,25 @@ spec fn Host.is_request_for(
 // What a ranking of at most `count` placements has to be.
 spec fn Host.is_ranking_for(self, request: Request, count: Int, ranking: Ranking) -> Bool {
   Ranking { placements, rejections, is_cut_short } = ranking
+  (every placement in placements { @is_placement_of(request.guest, placement) })
+    and @are_best_for(request, count, placements, is_cut_short)
+    and @explains(request, placements, rejections)
+    and (is_cut_short or has_tried_all(rejections))
+}
+
+// The placements fit, are in order, and unless the search was cut short, are the best `count`.
+spec fn Host.are_best_for(
+  self,
+  request: Request,
+  count: Int,
+  placements: [Placement],
+  is_cut_short: Bool,
+) -> Bool {
   (every placement in placements { @satisfies(request, placement) })
     and is_in_rank_order(placements)
     and placements.size <= count
     and placements.is_empty() == not @can_place(request)
-    and @explains(request, placements, rejections)
-    and (is_cut_short
-      or (@leaves_nothing_out(request, count, placements) and has_tried_all(rejections)))
+    and (is_cut_short or @leaves_nothing_out(request, count, placements))
     and match request.split {
       none => (every placement in placements { @is_best_on_its_nodes(request, placement) })
         and (is_cut_short or @starts_with_the_best(request, placements))
