@@ -1,4 +1,4 @@
-// Placing a guest in equal cells, each of which sits whole on a node of its own.
+// Splitting a guest into equal cells, and finding the nodes that can each hold one whole.
 
 part of numa
 

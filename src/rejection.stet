@@ -160,7 +160,6 @@ fn Node.reason_without_cell(
   is_cut_short: Bool,
 ) -> Reason {
   if shortfall([self], cell, allowance) is some(lacking) { return :too_small_for_cell(lacking) }
-
   if missing > 0 { return :too_few_nodes(missing) }
   if is_cut_short { :cell_not_tried } else { :cell_outranked }
 }

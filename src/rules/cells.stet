@@ -46,15 +46,16 @@ spec fn Host.has_nodes_for(self, split: Split, allowance: Int) -> Bool {
 }
 
 // The split is the one that `:fewest` asks for. None with fewer cells fits, and if this one doesn't
-// either, the host has too few nodes for any with more.
+// either, any with more would need more nodes than the host has.
 spec fn Host.has_fewest_cells(self, guest: Guest, allowance: Int, split: Split) -> Bool {
-  split.is_of(guest) and split.cell_count <= @nodes.size and every other: Split {
-    if other.is_of(guest) and other.cell_count < split.cell_count {
-      not @has_nodes_for(other, allowance)
-    } else if other.is_of(guest) and other.cell_count > split.cell_count {
-      @has_nodes_for(split, allowance) or other.cell_count > @nodes.size
-    } else {
-      true
-    }
-  }
+  split.is_of(guest)
+    and split.cell_count <= @nodes.size
+    and (every fewer: Split {
+      if fewer.is_of(guest) and fewer.cell_count < split.cell_count {
+        not @has_nodes_for(fewer, allowance)
+      }
+    })
+    and (@has_nodes_for(split, allowance) or every more: Split {
+      if more.is_of(guest) and more.cell_count > split.cell_count { more.cell_count > @nodes.size }
+    })
 }

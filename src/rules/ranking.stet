@@ -1,4 +1,4 @@
-// The terms for the claims on a ranking's order, on what it leaves out, and on the search's steps.
+// The terms for the claims on a ranking as a whole, and on the search's steps.
 
 part of numa
 
