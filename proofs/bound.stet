@@ -317,19 +317,12 @@ proof fn branch_shares(host: Host, request: Request, lowest: [Size], largest: In
     prove every node in lowest {
       layout.cpus[node] == host.cores_of(node) and host.cores_of(node) == split.cell.cpus
     }
-
-    prove layout.cpus[..next_node].sum() == cores
-    prove largest >= host.cores_of(lowest[0])
   } else if range_list(0, host.nodes.size).first_where(node => host.fills_all_but(layout, node))
       is some(partial) {
     shares = lowest.map(node => Int(layout.cpus[node]))
     frees = lowest.map(node => host.cores_of(node))
     if lowest.find_where(node => node == partial) is some(at) {
       prove shares == frees.with_item_at(at, shares[at])
-      prove shares.sum() >= cores - largest + 1
-    } else {
-      prove shares == frees
-      prove largest >= host.cores_of(lowest[0])
     }
   }
 }

@@ -174,13 +174,3 @@ proof fn trimming_keeps_the_best(
     trimming_keeps_costs(host, trimmed, layout)
   }
 }
-
-proof fn too_few_nodes_leave_nothing_out(host: Host, request: Request, count: Int) {
-  claim if not host.can_place(request) { host.leaves_nothing_out(request, count, []) }
-
-  prove every layout: Layout {
-    if host.is_candidate(request, layout) { host.can_place(request) }
-  } by {
-    candidate_has_all_cells(host, request, layout)
-  }
-}

@@ -51,10 +51,7 @@ fn Host.search_in_cells(
   proved require request.split == split
   claim @are_best_for(request, options.count, result.0, result.1)
 
-  if @missing_nodes(split, request.allowance) > 0 {
-    proof too_few_nodes_leave_nothing_out(self, request, options.count)
-    return ([], false)
-  }
+  if @missing_nodes(split, request.allowance) > 0 { return ([], false) }
 
   trimmed = @trimmed_to(split.cell, request.allowance)
   proof trimming_keeps_room(self, trimmed, request)

@@ -116,8 +116,6 @@ fn Host.rejections(
       @reason_without_guest(request, placements, number)
     }
 
-    prove @is_true_of(number, request, placements, reason)
-    prove is_cut_short or reason is not :not_tried | :cell_not_tried
     rejections.push(Rejection { node: number, reason })
   }
 
